@@ -1,0 +1,48 @@
+// Who is in the plaza, and where they stand.
+import ./grid { Direction, Plaza, Spot }
+
+pub type Hat = Int where 1 <= it <= 10
+pub type Role = player | friend | reveler(hat: Hat, facing: Direction)
+pub data Guest { key id: Int, role: Role, spot: Spot }
+
+// The way that this guest sets off when a count is called, or none if it isn't their count.
+pub fn Guest.stride(self, count: Int) -> Direction? {
+  if @role is :reveler(hat, facing) and count % hat == 0 { facing } else { none }
+}
+
+pub type Crowd { pub readonly plaza: Plaza, pub readonly guests: List<Guest> }
+  claim every guest in @guests { @plaza.has(guest.spot) }
+  // Nobody shares a square.
+  claim every i, one in @guests {
+    every j, other in @guests { i == j or one.spot != other.spot }
+  }
+
+pub fn Crowd.new(plaza: Plaza) -> Crowd { Crowd { plaza, guests: [] } }
+
+pub fn Crowd.at(self, spot: Spot) -> Guest? { @guests.first_where(guest => guest.spot == spot) }
+
+pub fn Crowd.is_free(self, spot: Spot) -> Bool { @plaza.has(spot) and @at(spot) is none }
+
+// Where the player or the friend is, or none once they've been swept out of the plaza.
+pub fn Crowd.spot_of(self, role: Role) -> Spot? {
+  @guests.first_where(guest => guest.role == role)?.spot
+}
+
+// Returns false, and adds nobody, unless the spot is free.
+pub fn Crowd.add(edit self, role: Role, spot: Spot) -> Bool {
+  if not @is_free(spot) { return false }
+  @guests.push(Guest { id: @guests.size, role, spot })
+  true
+}
+
+// The crowd after the player's own step. The player can't push, so it's none unless the way is
+// free.
+pub fn Crowd.after_step(self, direction: Direction) -> Crowd? {
+  index = try @guests.find_where(guest => guest.role == :player)
+  target = @guests[index].spot.next(direction)
+  if not @is_free(target) { return none }
+
+  var guests = copy @guests
+  guests[index].spot = target
+  Crowd { plaza: @plaza, guests }
+}
