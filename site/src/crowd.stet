@@ -46,3 +46,12 @@ pub fn Crowd.after_step(self, direction: Direction) -> Crowd? {
   guests[index].spot = target
   Crowd { plaza: @plaza, guests }
 }
+
+// The crowd that's left of these guests, once those beyond the plaza's edge have gone.
+pub fn Crowd.within(plaza: Plaza, guests: [Guest]) -> Crowd {
+  proved require every i, one in guests {
+    every j, other in guests { i == j or one.spot != other.spot }
+  }
+
+  Crowd { plaza, guests: guests.filter(guest => plaza.has(guest.spot)) }
+}

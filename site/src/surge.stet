@@ -1,0 +1,99 @@
+// How the crowd moves when a count is called. It surges along the rows and then along the columns,
+// so two pushes can only meet head on, and the order of the guests never matters.
+import ./crowd { Crowd, Guest }
+import ./grid { Axis, Direction, Spot }
+
+pub data Beat { count: Int, axis: Axis }
+
+// Whether a push in this direction reaches this spot. It starts at a reveler whose count it is, and
+// passes along an unbroken line of guests until it meets one who pushes back.
+pub fn is_pushed(crowd: Crowd, count: Int, spot: Spot, direction: Direction) -> Bool {
+  claim terminates
+  decreases max(crowd.plaza.room_ahead(spot, direction.opposite()) + 1, 0)
+
+  guest = crowd.at(spot) else return false
+  if guest.stride(count) == direction { return true }
+  if guest.stride(count) == direction.opposite() { return false }
+  is_pushed(crowd, count, spot.next(direction.opposite()), direction)
+}
+
+// Whether a push from this spot would meet one coming the other way, either within its own line or
+// in the empty spot that both lines are about to take.
+pub fn is_opposed(crowd: Crowd, count: Int, spot: Spot, direction: Direction) -> Bool {
+  claim terminates
+  decreases max(crowd.plaza.room_ahead(spot, direction), 0)
+
+  ahead = spot.next(direction)
+  back = direction.opposite()
+  guest = crowd.at(ahead) else return is_pushed(crowd, count, ahead.next(direction), back)
+  guest.stride(count) == back or is_opposed(crowd, count, ahead, direction)
+}
+
+pub fn is_carried(crowd: Crowd, count: Int, spot: Spot, direction: Direction) -> Bool {
+  is_pushed(crowd, count, spot, direction) and not is_opposed(crowd, count, spot, direction)
+}
+
+// The way that the guest on this spot moves, or none if they stay where they are.
+pub fn movement(crowd: Crowd, beat: Beat, spot: Spot) -> Direction? {
+  forward: Direction = if beat.axis == :rows { :right } else { :down }
+  if is_carried(crowd, beat.count, spot, forward) { return forward }
+  if is_carried(crowd, beat.count, spot, forward.opposite()) { return forward.opposite() }
+  none
+}
+
+pub fn landing(crowd: Crowd, beat: Beat, spot: Spot) -> Spot {
+  spot.next(movement(crowd, beat, spot) else return spot)
+}
+
+pub fn after_beat(crowd: Crowd, beat: Beat) -> Crowd {
+  // Everybody goes to their landing, and is only lost if that's over the edge.
+  claim result.plaza == crowd.plaza
+  claim result.guests
+    == crowd.guests
+      .map(guest => Guest { ..guest, spot: landing(crowd, beat, guest.spot) })
+      .filter(guest => crowd.plaza.has(guest.spot))
+
+  moved = crowd.guests.map(guest => Guest { ..guest, spot: landing(crowd, beat, guest.spot) })
+  prove every one in crowd.guests {
+    every other in crowd.guests {
+      if one.spot != other.spot {
+        landing(crowd, beat, one.spot) != landing(crowd, beat, other.spot)
+      }
+    }
+  } by {
+    nobody_collides(crowd, beat, one.spot, other.spot)
+  }
+
+  Crowd.within(crowd.plaza, moved)
+}
+
+pub fn after_count(crowd: Crowd, count: Int) -> Crowd {
+  halfway = after_beat(crowd, Beat { count, axis: :rows })
+  after_beat(halfway, Beat { count, axis: :columns })
+}
+
+proof fn oncoming_push_opposes(crowd: Crowd, count: Int, spot: Spot, direction: Direction) {
+  require crowd.plaza.has(spot)
+  claim if is_pushed(crowd, count, spot.next(direction), direction.opposite()) {
+    is_opposed(crowd, count, spot, direction)
+  }
+
+  decreases crowd.plaza.room_ahead(spot, direction)
+
+  if crowd.plaza.has(spot.next(direction)) {
+    oncoming_push_opposes(crowd, count, spot.next(direction), direction)
+  }
+}
+
+proof fn nobody_collides(crowd: Crowd, beat: Beat, one: Spot, other: Spot) {
+  require crowd.at(one) is not none and crowd.at(other) is not none and one != other
+  claim landing(crowd, beat, one) != landing(crowd, beat, other)
+
+  if movement(crowd, beat, one) is some(direction) {
+    oncoming_push_opposes(crowd, beat.count, one, direction)
+  }
+
+  if movement(crowd, beat, other) is some(direction) {
+    oncoming_push_opposes(crowd, beat.count, other, direction)
+  }
+}
