@@ -9,6 +9,7 @@ pub data Beat { count: Int, axis: Axis }
 // passes along an unbroken line of guests until it meets one who pushes back.
 pub fn is_pushed(crowd: Crowd, count: Int, spot: Spot, direction: Direction) -> Bool {
   claim terminates
+  claim never panics except ["deep recursion"]
   decreases max(crowd.plaza.room_ahead(spot, direction.opposite()) + 1, 0)
 
   guest = crowd.at(spot) else return false
@@ -20,7 +21,9 @@ pub fn is_pushed(crowd: Crowd, count: Int, spot: Spot, direction: Direction) -> 
 // Whether a push from this spot would meet one coming the other way, either within its own line or
 // in the empty spot that both lines are about to take.
 pub fn is_opposed(crowd: Crowd, count: Int, spot: Spot, direction: Direction) -> Bool {
+  require crowd.plaza.has(spot)
   claim terminates
+  claim never panics except ["deep recursion"]
   decreases max(crowd.plaza.room_ahead(spot, direction), 0)
 
   ahead = spot.next(direction)
@@ -42,6 +45,9 @@ pub fn movement(crowd: Crowd, beat: Beat, spot: Spot) -> Direction? {
 }
 
 pub fn landing(crowd: Crowd, beat: Beat, spot: Spot) -> Spot {
+  require crowd.plaza.has(spot)
+  claim never panics except ["deep recursion"]
+
   spot.next(movement(crowd, beat, spot) else return spot)
 }
 
