@@ -1,4 +1,5 @@
 import ./crowd { Crowd }
+import ./game { Game, Move }
 import ./grid { Spot }
 import ./sketch
 
@@ -22,4 +23,14 @@ fn word_at(crowd: Crowd, spot: Spot) -> Text {
     :friend => "F"
     :reveler(hat, facing) => "{hat}{sketch.arrow(facing)}"
   }
+}
+
+pub fn moves_of(text: Str) -> List<Move> {
+  sketch.read_moves(text) else panic("the moves can't be read")
+}
+
+pub fn played(crowd: Str, moves: Str) -> Game {
+  var game = Game(crowd_of(crowd))
+  for move in moves_of(moves) { game = game.after(move) else panic("a move can't be made") }
+  game
 }

@@ -1,6 +1,7 @@
 // Crowds written as text, with a line for each row and a word for each spot. "P" is the player, "F"
 // is the friend and "." is empty. A reveler is a hat number and one of < > ^ v, as in "3>".
 import ./crowd { Crowd, Hat, Role }
+import ./game { Move }
 import ./grid { Direction, Plaza, Spot }
 
 pub table arrow(direction: Direction) -> Str {
@@ -32,4 +33,15 @@ pub fn read_crowd(sketch: Str) -> Crowd? {
   }
 
   crowd
+}
+
+// Reads moves such as ">>.^", where "." is standing still.
+pub fn read_moves(text: Str) -> List<Move>? {
+  var moves = List<Move>()
+  for char in text.chars {
+    direction = Direction.all.first_where(it => arrow(it) == "{char}")
+    moves.push(if char == '.' { :stay } else { :step(try direction) })
+  }
+
+  moves
 }
