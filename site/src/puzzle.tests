@@ -1,0 +1,20 @@
+import ./helpers { crowd_of, moves_of }
+
+fn is_accepted(crowd: Str, solution: Str) -> Bool {
+  Puzzle.checked(crowd_of(crowd), moves_of(solution)) is not none
+}
+
+test "a crowd is accepted only with a solution that wins" {
+  expect is_accepted("P . . F", ">>........")
+  expect not is_accepted("P . . F", ">.........")
+}
+
+test "a crowd that brings the friends together by itself is refused" {
+  expect is_accepted(". . / P . / . F", "v.........")
+  expect Game(crowd_of("10v . / P . / . F")).is_won_by(moves_of("v........."))
+  expect not is_accepted("10v . / P . / . F", "v.........")
+}
+
+test "the friends have to start on opposite sides" {
+  expect not is_accepted(each(". P . F", "P . F ."), ">.........")
+}

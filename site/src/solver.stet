@@ -1,0 +1,27 @@
+// Finds a way to win. It only proposes: puzzle.stet replays a solution before trusting it.
+import ./crowd { Guest }
+import ./game { Game, Move, all_moves }
+
+// Moves that win from here, or none if there are none. It stands still wherever it can.
+pub fn solve(game: Game) -> List<Move>? {
+  var tried = Set<(Int, List<Guest>)>()
+  won = try search(game, edit tried)
+  won.moves[game.moves.size..]
+}
+
+// There are ten million ways to play, but most of them lead to the same few thousand positions.
+fn search(game: Game, edit tried: Set<(Int, List<Guest>)>) -> Game? {
+  if game.ending() is some(ending) {
+    return if ending == :together { game } else { none }
+  }
+
+  position = (game.count(), copy game.crowd.guests)
+  if tried.has(position) { return none }
+  tried.add(position)
+
+  for move in all_moves {
+    if game.after(move) is some(next) and search(next, edit tried) is some(won) { return won }
+  }
+
+  none
+}
