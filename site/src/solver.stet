@@ -9,7 +9,7 @@ pub fn solve(game: Game) -> List<Move>? {
   won.moves[game.moves.size..]
 }
 
-// There are ten million ways to play, but most of them lead to the same few thousand positions.
+// There are ten million ways to play, but most of them lead to the same few hundred positions.
 fn search(game: Game, edit tried: Set<(Int, List<Guest>)>) -> Game? {
   if game.ending() is some(ending) {
     return if ending == :together { game } else { none }

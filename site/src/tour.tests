@@ -1,0 +1,15 @@
+import ./game { Game }
+import ./puzzle { standing_still }
+import ./solver
+
+test "every city can be solved from scratch, but not by standing still" {
+  start = Game(puzzle_in(each(City.all)).crowd)
+  expect solver.solve(start) is some(moves) and start.is_won_by(moves)
+  expect not start.is_won_by(standing_still)
+}
+
+test "as the advice says, Paris sweeps the friend out if the player does nothing" {
+  var game = Game(puzzle_in(:paris).crowd)
+  while game.after(:stay) is some(next) { game = next }
+  expect game.ending() == :friend_swept_out
+}
