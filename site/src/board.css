@@ -1,0 +1,5 @@
+.board { display: block; width: 100%; height: 100%; user-select: none; touch-action: manipulation }
+.curb { fill: #191a3f }
+.bulbs { fill: none; stroke: #ffdf8e; stroke-width: 6; stroke-linecap: round; stroke-dasharray: 0 1 }
+.stone { fill: #252757 }
+.pale { fill: #2a2d61 }

@@ -1,0 +1,48 @@
+// The plaza, seen from above. The middle of its first spot is the origin.
+import ./grid { Plaza }
+import ./people { Person, spot_size }
+import ./scene { Figure }
+
+const border = 22
+
+pub view Board(plaza: Plaza, figures: [Figure]) {
+  live corner = -spot_size / 2 - border
+  live width = Int(plaza.width) * spot_size + 2 * border
+  live height = Int(plaza.height) * spot_size + 2 * border
+
+  <svg
+    class="board"
+    viewBox="{@corner} {@corner} {@width} {@height}"
+    role="group"
+    aria-label="The square"
+  >
+    <rect class="curb" x={@corner} y={@corner} width={@width} height={@height} rx="32"/>
+    <rect
+      class="bulbs"
+      x={@corner + 11}
+      y={@corner + 11}
+      width={@width - 22}
+      height={@height - 22}
+      rx="22"
+      pathLength="96"
+    />
+    <Paving plaza={plaza}/>
+    for figure in figures { <Person figure={figure}/> }
+  </svg>
+}
+
+pub view Paving(plaza: Plaza) {
+  for y in 0..Int(plaza.height) {
+    for x in 0..Int(plaza.width) {
+      <rect
+        class="stone"
+        class.pale={(x + y) % 2 == 0}
+        x={x * spot_size - 48}
+        y={y * spot_size - 48}
+        width="96"
+        height="96"
+        rx="14"
+      />
+    }
+  }
+}
