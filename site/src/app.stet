@@ -1,12 +1,37 @@
 import ./board { Board }
+import ./controls
+import ./keys
+import ./play
+import ./report
 import ./scene
-import ./tour
+import ./targets { Targets }
 
 view Page() {
-  live crowd = tour.puzzle_in(:auckland).crowd
-
-  <main class="dark">
-    <h1>"Ten Seconds to Midnight"</h1>
-    <Board plaza={@crowd.plaza} figures={scene.before_count(@crowd, 10)}/>
-  </main>
+  <div class="night dark" on.keydown={keys.press(event)}>
+    <header>
+      <h1>"Ten Seconds to Midnight"</h1>
+    </header>
+    <main>
+      <section class="brief">
+        <p class="goal">"Be right beside " <b>"Robin"</b> " when the count runs out."</p>
+      </section>
+      <div class="stage">
+        <Board
+          plaza={play.game.crowd.plaza}
+          figures={scene.before_count(play.game.crowd, play.game.count())}
+        >
+          <Targets/>
+        </Board>
+      </div>
+      <section class="desk">
+        <report.Status/>
+        if play.game.ending() is some(ending) {
+          <report.Result ending={ending}/>
+        } else {
+          <controls.Pad/>
+        }
+        <controls.Tools/>
+      </section>
+    </main>
+  </div>
 }

@@ -1,4 +1,5 @@
-import test_tabs { css, open_tab }
+import test_tabs { css, open_tab, wait }
+import ./page_helpers { is_at, play_moves, status }
 
 with test_tabs
 
@@ -7,4 +8,70 @@ test "the crowd is drawn, with the twos ready for ten" {
   expect tab.count(css(".stone")) == 35
   expect tab.texts(css(".ready .hat-number")) == ["2", "2", "2", "2", "2", "2"]
   expect tab.texts(css(".name")) == ["You", "Robin"]
+}
+
+test "a step is followed by the surge, which can shove the player" {
+  tab = open_tab("/")
+  expect is_at(tab, "You", 1, 2) and is_at(tab, "Robin", 7, 4)
+  expect status(tab) == "Your move. On 10, the twos surge."
+  play_moves(tab, ">")
+  expect is_at(tab, "You", 2, 2) and is_at(tab, "Hat 2 facing right", 2, 3)
+  expect status(tab) == "Your move. On 9, nobody else moves."
+  expect tab.count(css(".ready")) == 0
+  play_moves(tab, ">v")
+  expect is_at(tab, "You", 4, 3) and is_at(tab, "Hat 2 facing right", 3, 3)
+}
+
+test "the board and the pad make moves too" {
+  tab = open_tab("/")
+  expect tab.count(css(".target")) == 3
+  tab.click(css(".target[data-move=up]"))
+  wait(1s)
+  tab.click("Step right")
+  tab.click("Stand still")
+  wait(1s)
+  expect is_at(tab, "You", 2, 1) and status(tab) == "Your move. On 7, nobody else moves."
+}
+
+test "a blocked step is explained, and costs no time" {
+  tab = open_tab("/")
+  play_moves(tab, each("v", "<"))
+  expect status(tab) == "You can only step onto a free spot. You can’t push."
+  expect is_at(tab, "You", 1, 2) and tab.is_disabled("Undo")
+  play_moves(tab, ".")
+  expect status(tab) == "Your move. On 9, nobody else moves."
+}
+
+test "being side by side at midnight wins, and further keys change nothing" {
+  tab = open_tab("/")
+  play_moves(tab, ">>v......")
+  expect not tab.is_visible("Happy New Year!")
+  play_moves(tab, ".^.")
+  expect tab.is_visible("Happy New Year!") and is_at(tab, "You", 7, 3)
+}
+
+test "standing still loses, and the page says by how much" {
+  tab = open_tab("/")
+  play_moves(tab, "..........")
+  expect status(tab) == "The clock struck with you 7 steps short of Robin’s side."
+  tab.press("enter")
+  expect status(tab) == "Your move. On 10, the twos surge."
+}
+
+test "Undo, Redo and Restart move the whole crowd through time" {
+  tab = open_tab("/")
+  play_moves(tab, ">>v")
+  tab.click("Undo")
+  expect is_at(tab, "You", 3, 2) and is_at(tab, "Hat 2 facing right", 2, 3)
+  tab.click("Redo")
+  expect is_at(tab, "You", 4, 3) and tab.is_disabled("Redo")
+  tab.click("Restart")
+  tab.press("z")
+  expect is_at(tab, "You", 1, 2) and is_at(tab, "Hat 2 facing right", 1, 3)
+  tab.press("y")
+  expect is_at(tab, "You", 2, 2)
+  play_moves(tab, "^")
+  expect tab.is_disabled("Redo")
+  tab.press("r")
+  expect is_at(tab, "You", 1, 2)
 }

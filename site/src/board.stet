@@ -5,7 +5,7 @@ import ./scene { Figure }
 
 const border = 22
 
-pub view Board(plaza: Plaza, figures: [Figure]) {
+pub view Board(plaza: Plaza, figures: [Figure], children: view()) {
   live corner = -spot_size / 2 - border
   live width = Int(plaza.width) * spot_size + 2 * border
   live height = Int(plaza.height) * spot_size + 2 * border
@@ -28,6 +28,7 @@ pub view Board(plaza: Plaza, figures: [Figure]) {
     />
     <Paving plaza={plaza}/>
     for figure in figures { <Person figure={figure}/> }
+    children()
   </svg>
 }
 

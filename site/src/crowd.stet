@@ -28,6 +28,18 @@ pub fn Crowd.spot_of(self, role: Role) -> Spot? {
   @guests.first_where(guest => guest.role == role)?.spot
 }
 
+// The hat numbers in this crowd that step on a count, from the lowest up.
+pub fn Crowd.hats_called(self, count: Int) -> List<Hat> {
+  var hats = List<Hat>()
+  for guest in @guests {
+    if guest.role is :reveler(hat, _) and guest.stride(count) is not none and not hats.has(hat) {
+      hats.push(hat)
+    }
+  }
+
+  hats.sorted()
+}
+
 // Returns false, and adds nobody, unless the spot is free.
 pub fn Crowd.add(edit self, role: Role, spot: Spot) -> Bool {
   if not @is_free(spot) { return false }

@@ -7,6 +7,10 @@ pub const first_count = 10
 
 pub type Move = stay | step(Direction)
 
+pub fn Move.word(self) -> Text {
+  if self is :step(direction) { direction.name } else { "stay" }
+}
+
 pub const all_moves: List<Move> = [:stay, :step(:left), :step(:right), :step(:up), :step(:down)]
 
 pub type Ending = together | apart(steps: Int) | player_swept_out | friend_swept_out

@@ -12,7 +12,8 @@
 .eyes { stroke: #24162b; stroke-width: 3.4; stroke-linecap: round }
 .mouth { fill: #5c1830 }
 
-.hat, .arrow { fill: var(--hat); stroke: var(--hat); stroke-width: 2; stroke-linejoin: round }
+.arrow { fill: #fff; stroke: var(--night); stroke-width: 2.5; stroke-linejoin: round }
+.hat { fill: var(--hat); stroke: var(--hat); stroke-width: 2; stroke-linejoin: round }
 .reveler .coat { fill: color-mix(in srgb, var(--hat) 45%, #25275a) }
 text { fill: var(--night); font-weight: 800; text-anchor: middle }
 .hat-number { font-size: 31px }

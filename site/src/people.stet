@@ -38,9 +38,8 @@ pub view Person(figure: Figure) {
 }
 
 view Reveler(hat: Hat, facing: Direction) {
-  <g class="reveler hat-{hat} facing-{facing.name}">
+  <g class="reveler hat-{hat}">
     <rect class="spotlight" x="-47" y="-47" width="94" height="94" rx="14"/>
-    <path class="arrow" d="M 36 -12 L 47 0 L 36 12 Z" transform="rotate({degrees(facing)})"/>
     <g class="body">
       <path class="coat" d="M -21 31 Q -21 14 0 14 Q 21 14 21 31 Q 0 35 -21 31 Z"/>
       <g class="hands skin"><circle cx="-23" cy="24" r="5"/><circle cx="23" cy="24" r="5"/></g>
@@ -51,6 +50,7 @@ view Reveler(hat: Hat, facing: Direction) {
       <path class="hat" d="M -21 -31 Q 0 -35 21 -31 L 18 -3 H 25 V 1 H -25 V -3 H -18 Z"/>
       <text class="hat-number" class.two-digits={hat == 10} y="-5">"{hat}"</text>
     </g>
+    <path class="arrow" d="M 33 -15 L 49 0 L 33 15 Z" transform="rotate({degrees(facing)})"/>
   </g>
 }
 

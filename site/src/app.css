@@ -1,0 +1,35 @@
+.night {
+  display: grid;
+  grid-template: clamp(150px, 24vh, 250px) minmax(0, 1fr) / minmax(0, 1fr);
+  height: max(100dvh, 680px);
+  background: radial-gradient(70% 55% at 50% 28%, #2a2158, var(--night));
+  color: var(--cream);
+}
+
+main {
+  display: grid;
+  grid-template: "brief stage counts" auto "desk stage counts" minmax(0, 1fr) / 270px minmax(0, 1fr) 220px;
+  gap: 12px 24px;
+  width: min(100%, 1480px);
+  margin: 0 auto;
+  padding: 16px 24px;
+}
+
+.brief { grid-area: brief; display: grid; gap: 6px; align-content: start }
+.brief :is(h2, p) { margin: 0 }
+.goal b { color: var(--rose) }
+.stage { grid-area: stage; min-height: 0 }
+.desk { grid-area: desk; display: grid; gap: 12px; align-content: start; align-items: center }
+
+@media (width < 900px) {
+  .night { grid-template-rows: 140px 1fr; height: auto; min-height: 100dvh }
+  main {
+    grid-template: "counts" "stage" "desk" "brief" 1fr / minmax(0, 1fr);
+    gap: 10px;
+    max-width: 640px;
+    padding: 8px 8px 24px;
+  }
+  .brief { padding: 0 8px }
+  .stage :global(svg) { height: auto; max-height: 90dvh }
+  .desk { grid-template-columns: 3fr 2fr; gap: 10px }
+}

@@ -1,0 +1,36 @@
+button { touch-action: manipulation }
+
+.pad {
+  display: grid;
+  grid-template: ". up ." 50px "left stay right" 50px ". down ." 50px / 58px 58px 58px;
+  gap: 5px;
+  justify-content: center;
+}
+.pad button {
+  flex-direction: column;
+  gap: 0;
+  height: auto;
+  padding: 0;
+  border: 1px solid var(--edge);
+  background: #2a2d61;
+  color: var(--cream);
+  font-size: 1.2rem;
+}
+.pad small { color: inherit; font-size: 0.7rem }
+.pad .blocked { opacity: 0.35 }
+[data-move="up"] { grid-area: up }
+[data-move="left"] { grid-area: left }
+[data-move="stay"] { grid-area: stay }
+[data-move="right"] { grid-area: right }
+[data-move="down"] { grid-area: down }
+
+.tools { display: grid; grid-template-columns: repeat(4, 1fr); gap: 2px }
+.tools button { flex-direction: column; gap: 4px; height: 56px; padding: 0; font-size: 0.85rem }
+
+@media (hover: hover) {
+  .pad button:hover { background: var(--edge) }
+}
+
+@media (width < 900px) {
+  .tools { grid-template-columns: 1fr 1fr }
+}

@@ -1,0 +1,26 @@
+import test_tabs { BrowserTab, css, wait }
+
+// Plays moves such as ">>.^" on the keyboard, without waiting for the crowd.
+pub fn press_moves(tab: BrowserTab, moves: Str) {
+  for char in moves.chars {
+    tab.press(match char {
+      '<' => "left"
+      '>' => "right"
+      '^' => "up"
+      'v' => "down"
+      else => "space"
+    })
+  }
+}
+
+pub fn play_moves(tab: BrowserTab, moves: Str) {
+  press_moves(tab, moves)
+  wait(1s)
+}
+
+pub fn status(tab: BrowserTab) -> Text { tab.texts(css(".news")).join("") }
+
+// Columns and rows count from 1. board.tests checks that guests are drawn where they're described.
+pub fn is_at(tab: BrowserTab, who: Str, column: Int, row: Int) -> Bool {
+  tab.count(css(".stage [aria-label='{who}, column {column}, row {row}']")) == 1
+}

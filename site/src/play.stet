@@ -1,0 +1,43 @@
+// The game that's being played, and the ways to change it.
+import extra/undo
+import ./game { Game, Move, first_count }
+import ./tour
+
+pub var game = Game(tour.puzzle_in(:auckland).crowd)
+
+// Whether the last thing that the player tried was a step that can't be taken.
+pub var was_blocked = false
+
+var history = undo.History<Game>.new()
+
+pub live can_undo = @history.can_undo()
+pub live can_redo = @history.can_redo()
+
+pub fn make_move(move: Move) {
+  if @game.ending() is not none { return }
+  next = @game.after(move) else {
+    @was_blocked = true
+    return
+  }
+
+  clear_turn()
+  @history.record(replace(edit @game, next))
+}
+
+// Goes back to just before this count. The later moves can be redone.
+pub fn rewind_to(count: Int) {
+  clear_turn()
+  for _ in @game.count()..count { @history.undo(edit @game) }
+}
+
+pub fn take_back() { rewind_to(@game.count() + 1) }
+
+pub fn start_over() { rewind_to(first_count) }
+
+pub fn redo() {
+  clear_turn()
+  @history.redo(edit @game)
+}
+
+// Drops whatever was only about the position that's being left.
+fn clear_turn() { @was_blocked = false }

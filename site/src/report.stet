@@ -1,0 +1,25 @@
+// How the game stands, in words.
+import ./game { Ending }
+import ./play
+import ./words
+
+pub view Status() {
+  <p class="news" role="status" class.sr-only={play.game.ending() is not none}>
+    if play.game.ending() is some(ending) {
+      {words.story(ending)}
+    } else if play.was_blocked {
+      "You can only step onto a free spot. You can’t push."
+    } else {
+      <b>"Your move. "</b>
+      {words.coming_surge(play.game.crowd, play.game.count())}
+    }
+  </p>
+}
+
+pub view Result(ending: Ending) {
+  <section class="result" class.won={ending == :together}>
+    <h2>{words.headline(ending)}</h2>
+    <p>{words.story(ending)}</p>
+    <button class="primary" autofocus on.click={play.start_over()}>"Try again"</button>
+  </section>
+}
