@@ -19,6 +19,7 @@ main {
 .brief :is(h2, p) { margin: 0 }
 .goal b { color: var(--rose) }
 .stage { grid-area: stage; min-height: 0 }
+.over :global(.spotlight) { display: none }
 .desk { grid-area: desk; display: grid; gap: 12px; align-content: start; align-items: center }
 
 @media (width < 900px) {

@@ -3,7 +3,6 @@ import ./controls
 import ./keys
 import ./play
 import ./report
-import ./scene
 import ./targets { Targets }
 
 view Page() {
@@ -15,17 +14,14 @@ view Page() {
       <section class="brief">
         <p class="goal">"Be right beside " <b>"Robin"</b> " when the count runs out."</p>
       </section>
-      <div class="stage">
-        <Board
-          plaza={play.game.crowd.plaza}
-          figures={scene.before_count(play.game.crowd, play.game.count())}
-        >
-          <Targets/>
+      <div class="stage" class.over={play.shown_ending is not none}>
+        <Board plaza={play.game.crowd.plaza} scene={play.shown}>
+          if play.is_settled { <Targets/> }
         </Board>
       </div>
       <section class="desk">
         <report.Status/>
-        if play.game.ending() is some(ending) {
+        if play.shown_ending is some(ending) {
           <report.Result ending={ending}/>
         } else {
           <controls.Pad/>

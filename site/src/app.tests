@@ -75,3 +75,27 @@ test "Undo, Redo and Restart move the whole crowd through time" {
   tab.press("r")
   expect is_at(tab, "You", 1, 2)
 }
+
+test "the player is seen to step before the crowd does, and sparks fly where pushes cancel" {
+  tab = open_tab("/")
+  tab.press("right")
+  expect is_at(tab, "You", 2, 2) and is_at(tab, "Hat 2 facing right", 1, 3)
+  wait(300ms)
+  expect is_at(tab, "Hat 2 facing right", 2, 3) and tab.count(css(".spark")) == 0
+
+  // Both deadlocked pairs stand in a column, and the columns go after the rows.
+  wait(300ms)
+  expect tab.count(css(".spark")) == 2
+  wait(300ms)
+  expect tab.count(css(".spark")) == 0
+}
+
+test "an Undo in the middle of a surge leaves no trace of it" {
+  tab = open_tab("/")
+  tab.press("right")
+  tab.press("z")
+  for _ in 0..6 {
+    expect is_at(tab, "You", 1, 2) and is_at(tab, "Hat 2 facing right", 1, 3)
+    wait(100ms)
+  }
+}

@@ -1,11 +1,11 @@
 // The plaza, seen from above. The middle of its first spot is the origin.
 import ./grid { Plaza }
 import ./people { Person, spot_size }
-import ./scene { Figure }
+import ./scene { Clash, Scene }
 
 const border = 22
 
-pub view Board(plaza: Plaza, figures: [Figure], children: view()) {
+pub view Board(plaza: Plaza, scene: Scene, children: view()) {
   live corner = -spot_size / 2 - border
   live width = Int(plaza.width) * spot_size + 2 * border
   live height = Int(plaza.height) * spot_size + 2 * border
@@ -27,7 +27,8 @@ pub view Board(plaza: Plaza, figures: [Figure], children: view()) {
       pathLength="96"
     />
     <Paving plaza={plaza}/>
-    for figure in figures { <Person figure={figure}/> }
+    for figure in scene.figures { <Person figure={figure}/> }
+    for clash in scene.clashes key clash { <Spark clash={clash}/> }
     children()
   </svg>
 }
@@ -46,4 +47,16 @@ pub view Paving(plaza: Plaza) {
       />
     }
   }
+}
+
+view Spark(clash: Clash) {
+  live x = (clash.one.x + clash.other.x) * spot_size / 2
+  live y = (clash.one.y + clash.other.y) * spot_size / 2
+
+  <g transform="translate({@x} {@y})">
+    <path
+      class="spark"
+      d="M 0 -24 L 6 -10 L 21 -12 L 12 0 L 21 12 L 6 10 L 0 24 L -6 10 L -21 12 L -12 0 L -21 -12 L -6 -10 Z"
+    />
+  </g>
 }

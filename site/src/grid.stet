@@ -18,6 +18,10 @@ pub fn Direction.opposite(self) -> Direction {
   }
 }
 
+pub fn Axis.forward(self) -> Direction {
+  if self == :rows { :right } else { :down }
+}
+
 pub data Spot { x: Int, y: Int }
 
 pub fn Spot.next(self, direction: Direction) -> Spot {

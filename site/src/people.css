@@ -31,6 +31,8 @@ text { fill: var(--night); font-weight: 800; text-anchor: middle }
 .ready .spotlight { opacity: 1 }
 .ready .hands { translate: 0 -12px }
 .ready .body { animation: bounce 500ms ease-in-out infinite alternate }
+.shoved .body { animation: stumble 260ms }
+.leaving { opacity: 0 }
 
 .player { --own: var(--cream); --wool: #3d7bff; --skin: #e0a878 }
 .friend { --own: var(--rose); --wool: #e8336b; --skin: #bd8052 }
@@ -40,6 +42,7 @@ text { fill: var(--night); font-weight: 800; text-anchor: middle }
 .tag { fill: var(--own) }
 .name { font-size: 17px }
 
+@keyframes stumble { 30% { rotate: 14deg } 70% { rotate: -9deg } }
 @keyframes bounce { to { translate: 0 -3px } }
 
 @media (prefers-reduced-motion: reduce) {

@@ -1,7 +1,10 @@
 // The game that's being played, and the ways to change it.
 import extra/undo
 import ./game { Game, Move, first_count }
+import ./scene { Scene }
 import ./tour
+
+const scene_time = 260ms
 
 pub var game = Game(tour.puzzle_in(:auckland).crowd)
 
@@ -10,6 +13,13 @@ pub var was_blocked = false
 
 var history = undo.History<Game>.new()
 
+// A move changes the game at once, and the picture catches up a scene at a time. So nothing has to
+// wait for the crowd, and a turn that's interrupted just skips to its end.
+var passing_scene: Scene? = none
+
+pub live shown = @passing_scene else scene.before_count(@game.crowd, @game.count())
+pub live is_settled = @passing_scene is none
+pub live shown_ending = if @is_settled { @game.ending() } else { none }
 pub live can_undo = @history.can_undo()
 pub live can_redo = @history.can_redo()
 
@@ -21,7 +31,19 @@ pub fn make_move(move: Move) {
   }
 
   clear_turn()
+  show_turn(scene.turn(@game, move))
   @history.record(replace(edit @game, next))
+}
+
+action show_turn(scenes: List<Scene>) {
+  restart if running
+
+  for next in scenes {
+    @passing_scene = next
+    await sleep(scene_time)
+  }
+
+  @passing_scene = none
 }
 
 // Goes back to just before this count. The later moves can be redone.
@@ -40,4 +62,8 @@ pub fn redo() {
 }
 
 // Drops whatever was only about the position that's being left.
-fn clear_turn() { @was_blocked = false }
+fn clear_turn() {
+  show_turn.stop()
+  @passing_scene = none
+  @was_blocked = false
+}

@@ -4,9 +4,11 @@ import ./play
 import ./words
 
 pub view Status() {
-  <p class="news" role="status" class.sr-only={play.game.ending() is not none}>
-    if play.game.ending() is some(ending) {
+  <p class="news" role="status" class.sr-only={play.shown_ending is not none}>
+    if play.shown_ending is some(ending) {
       {words.story(ending)}
+    } else if play.game.ending() is not none {
+      "Hold your breath…"
     } else if play.was_blocked {
       "You can only step onto a free spot. You can’t push."
     } else {

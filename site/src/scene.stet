@@ -1,15 +1,59 @@
-// What there is to draw of a crowd at one moment.
-import ./crowd { Crowd, Role }
-import ./grid { Spot }
+// What there is to draw of a crowd at each moment of a turn.
+import ./crowd { Crowd, Guest, Role }
+import ./game { Game, Move }
+import ./grid { Axis, Spot }
+import ./surge { Beat }
 
-// A reveler is ready if the coming count is theirs.
-pub type Pose = waiting | ready
+// A reveler is ready if the count is theirs.
+pub type Pose = waiting | ready | shoved | leaving
 
 pub data Figure { key id: Int, role: Role, spot: Spot, pose: Pose }
 
-pub fn before_count(crowd: Crowd, count: Int) -> List<Figure> {
-  crowd.guests.map(guest => {
-    pose: Pose = if guest.stride(count) is none { :waiting } else { :ready }
-    Figure { id: guest.id, role: guest.role, spot: guest.spot, pose }
+// Two pushes cancel halfway between these spots.
+pub data Clash { one: Spot, other: Spot }
+
+pub data Scene { count: Int, figures: List<Figure>, clashes: List<Clash> = [] }
+
+fn figure_of(guest: Guest, count: Int) -> Figure {
+  pose: Pose = if guest.stride(count) is none { :waiting } else { :ready }
+  Figure { id: guest.id, role: guest.role, spot: guest.spot, pose }
+}
+
+pub fn before_count(crowd: Crowd, count: Int) -> Scene {
+  Scene { count, figures: crowd.guests.map(guest => figure_of(guest, count)) }
+}
+
+// The player's move, and then each beat in which something happens. It's empty for a blocked move.
+pub fn turn(game: Game, move: Move) -> List<Scene> {
+  var crowd = game.crowd_after(move) else return []
+  var scenes: List<Scene> = [before_count(crowd, game.count())]
+  for axis in Axis.all {
+    beat = Beat { count: game.count(), axis }
+    if crowd.guests.any(guest => guest.stride(beat.count)?.axis == axis) {
+      figures = crowd.guests.map(guest => surging(guest, crowd, beat))
+      scenes.push(Scene { count: beat.count, figures, clashes: clashes(crowd, beat) })
+      crowd = surge.after_beat(crowd, beat)
+    }
+  }
+
+  scenes
+}
+
+fn surging(guest: Guest, crowd: Crowd, beat: Beat) -> Figure {
+  var figure = figure_of(guest, beat.count)
+  figure.spot = surge.landing(crowd, beat, guest.spot)
+  if figure.spot != guest.spot and figure.pose == :waiting { figure.pose = :shoved }
+  if not crowd.plaza.has(figure.spot) { figure.pose = :leaving }
+  figure
+}
+
+fn clashes(crowd: Crowd, beat: Beat) -> List<Clash> {
+  forward = beat.axis.forward()
+  crowd.guests.filter_map(guest => {
+    ahead = guest.spot.next(forward)
+    other = if crowd.is_free(ahead) { ahead.next(forward) } else { ahead }
+    is_head_on = surge.is_pushed(crowd, beat.count, guest.spot, forward)
+      and surge.is_pushed(crowd, beat.count, other, forward.opposite())
+    if is_head_on { Clash { one: guest.spot, other } } else { none }
   })
 }

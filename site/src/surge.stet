@@ -38,7 +38,7 @@ pub fn is_carried(crowd: Crowd, count: Int, spot: Spot, direction: Direction) ->
 
 // The way that the guest on this spot moves, or none if they stay where they are.
 pub fn movement(crowd: Crowd, beat: Beat, spot: Spot) -> Direction? {
-  forward: Direction = if beat.axis == :rows { :right } else { :down }
+  forward = beat.axis.forward()
   if is_carried(crowd, beat.count, spot, forward) { return forward }
   if is_carried(crowd, beat.count, spot, forward.opposite()) { return forward.opposite() }
   none
