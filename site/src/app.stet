@@ -1,5 +1,6 @@
 import ./board { Board }
 import ./controls
+import ./forecast { Forecast }
 import ./keys
 import ./play
 import ./report
@@ -16,7 +17,10 @@ view Page() {
       </section>
       <div class="stage" class.over={play.shown_ending is not none}>
         <Board plaza={play.game.crowd.plaza} scene={play.shown}>
-          if play.is_settled { <Targets/> }
+          if play.is_settled {
+            <Targets/>
+            <Forecast/>
+          }
         </Board>
       </div>
       <section class="desk">

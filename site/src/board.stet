@@ -5,6 +5,7 @@ import ./scene { Clash, Scene }
 
 const border = 22
 
+// The children are drawn on the paving, under the guests.
 pub view Board(plaza: Plaza, scene: Scene, children: view()) {
   live corner = -spot_size / 2 - border
   live width = Int(plaza.width) * spot_size + 2 * border
@@ -27,9 +28,9 @@ pub view Board(plaza: Plaza, scene: Scene, children: view()) {
       pathLength="96"
     />
     <Paving plaza={plaza}/>
+    children()
     for figure in scene.figures { <Person figure={figure}/> }
     for clash in scene.clashes key clash { <Spark clash={clash}/> }
-    children()
   </svg>
 }
 

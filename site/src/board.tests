@@ -37,3 +37,17 @@ test "each reveler's arrow is on the side that they face" {
   expect arrow_side(tab, "Hat 2 facing down, column 4, row 1") == (0.0, 1.0)
   expect arrow_side(tab, "Hat 2 facing up, column 4, row 2") == (0.0, -1.0)
 }
+
+test "the forecast follows the pointer, and otherwise supposes that the player stands still" {
+  tab = open_tab("/")
+  route = css(".for-player polyline")
+  play_moves(tab, ">>")
+  expect tab.count(route) == 0
+  tab.hover(each(css(".target[data-move=down]"), "Step down"))
+  expect tab.attribute(route, "points") == "200,200 300,200"
+  tab.hover("Undo")
+  expect tab.count(route) == 0
+  play_moves(tab, "v.")
+  expect tab.attribute(route, "points") == "300,200 400,200"
+  expect is_on_stone(tab, ".for-player circle", 5, 3)
+}

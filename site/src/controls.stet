@@ -25,6 +25,8 @@ pub view Pad() {
         class.blocked={play.game.crowd_after(move) is none}
         aria-label={words.move_name(move)}
         on.click={play.make_move(move)}
+        on.pointermove={play.aim(move)}
+        on.pointerleave={play.aim(none)}
       >
         <MoveIcon move={move}/>
         if move == :stay { <small>"Stand"</small> }

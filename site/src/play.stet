@@ -11,6 +11,9 @@ pub var game = Game(tour.puzzle_in(:auckland).crowd)
 // Whether the last thing that the player tried was a step that can't be taken.
 pub var was_blocked = false
 
+// The move that the pointer is over.
+pub var aimed_move: Move? = none
+
 var history = undo.History<Game>.new()
 
 // A move changes the game at once, and the picture catches up a scene at a time. So nothing has to
@@ -22,6 +25,8 @@ pub live is_settled = @passing_scene is none
 pub live shown_ending = if @is_settled { @game.ending() } else { none }
 pub live can_undo = @history.can_undo()
 pub live can_redo = @history.can_redo()
+
+pub fn aim(move: Move?) { @aimed_move = move }
 
 pub fn make_move(move: Move) {
   if @game.ending() is not none { return }
@@ -66,4 +71,5 @@ fn clear_turn() {
   show_turn.stop()
   @passing_scene = none
   @was_blocked = false
+  @aimed_move = none
 }

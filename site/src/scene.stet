@@ -57,3 +57,14 @@ fn clashes(crowd: Crowd, beat: Beat) -> List<Clash> {
     if is_head_on { Clash { one: guest.spot, other } } else { none }
   })
 }
+
+// The spots that the player or the friend passes through during these scenes.
+pub fn route(scenes: [Scene], role: Role) -> List<Spot> {
+  var spots = List<Spot>()
+  for scene in scenes {
+    figure = scene.figures.first_where(it => it.role == role) else continue
+    if spots.last() != figure.spot { spots.push(figure.spot) }
+  }
+
+  spots
+}

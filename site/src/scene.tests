@@ -35,3 +35,9 @@ test "every turn of the tour ends on a picture of the crowd that the rules give"
     expect shown == game.crowd.guests.map(it => (it.id, it.spot))
   }
 }
+
+test "a route turns corners, and may end outside the plaza" {
+  scenes = first_turn("2> P . . / . . 5^ F")
+  expect route(scenes, :player).map(spot => (spot.x, spot.y)) == [(1, 0), (2, 0), (2, -1)]
+  expect route(scenes, :friend).size == 1
+}

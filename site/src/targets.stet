@@ -21,6 +21,8 @@ view Target(move: Move, spot: Spot) {
     data-move={move.word()}
     transform="translate({spot.x * spot_size} {spot.y * spot_size})"
     on.click={play.make_move(move)}
+    on.pointermove={play.aim(move)}
+    on.pointerleave={play.aim(none)}
   >
     <rect x="-47" y="-47" width="94" height="94" rx="14"/>
     if move is :step(direction) {
