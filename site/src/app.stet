@@ -1,5 +1,6 @@
 import ./board { Board }
 import ./controls
+import ./countdown { Countdown }
 import ./forecast { Forecast }
 import ./keys
 import ./play
@@ -32,6 +33,7 @@ view Page() {
         }
         <controls.Tools/>
       </section>
+      <Countdown/>
     </main>
   </div>
 }

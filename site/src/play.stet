@@ -14,19 +14,26 @@ pub var was_blocked = false
 // The move that the pointer is over.
 pub var aimed_move: Move? = none
 
+// A later count whose revelers are lit up in place of the coming one's.
+var peeked_count: Int? = none
+
 var history = undo.History<Game>.new()
 
 // A move changes the game at once, and the picture catches up a scene at a time. So nothing has to
 // wait for the crowd, and a turn that's interrupted just skips to its end.
 var passing_scene: Scene? = none
 
-pub live shown = @passing_scene else scene.before_count(@game.crowd, @game.count())
+pub live shown =
+  @passing_scene else scene.before_count(@game.crowd, @peeked_count else @game.count())
+
 pub live is_settled = @passing_scene is none
 pub live shown_ending = if @is_settled { @game.ending() } else { none }
 pub live can_undo = @history.can_undo()
 pub live can_redo = @history.can_redo()
 
 pub fn aim(move: Move?) { @aimed_move = move }
+
+pub fn peek(count: Int?) { @peeked_count = count }
 
 pub fn make_move(move: Move) {
   if @game.ending() is not none { return }
@@ -72,4 +79,5 @@ fn clear_turn() {
   @passing_scene = none
   @was_blocked = false
   @aimed_move = none
+  @peeked_count = none
 }

@@ -1,0 +1,22 @@
+import test_tabs { css, open_tab }
+import ./page_helpers { is_at, play_moves }
+
+with test_tabs
+
+test "the countdown lists the moves that were made, and goes back to any of them" {
+  tab = open_tab("/")
+  play_moves(tab, ">>v.")
+  expect tab.texts(css(".past small")) == ["Step right", "Step right", "Step down", "Stand still"]
+  expect tab.texts(css(".current b")) == ["6"]
+  tab.click("Go back to 9")
+  expect tab.texts(css(".current b")) == ["9"] and is_at(tab, "You", 2, 2)
+}
+
+test "pointing at a later count lights up its revelers for as long as the pointer stays" {
+  tab = open_tab("/")
+  play_moves(tab, ".")
+  tab.hover("On 4, the twos surge.")
+  expect tab.count(css(".ready")) == 6
+  tab.hover("Undo")
+  expect tab.count(css(".ready")) == 0
+}
