@@ -27,3 +27,7 @@ body { margin: 0; background: var(--night); color: var(--cream) }
 .hat-8 { --hat: #ffa3e5 }
 .hat-9 { --hat: #8fa6ff }
 .hat-10 { --hat: #cdf05a }
+
+dialog { border: 1px solid var(--edge); background: var(--panel); color: var(--cream) }
+dialog header { display: flex; align-items: start; justify-content: space-between }
+dialog h2 { margin: 0; font-size: 1.5rem }

@@ -17,6 +17,9 @@ main {
 
 .brief { grid-area: brief; display: grid; gap: 6px; align-content: start }
 .brief :is(h2, p) { margin: 0 }
+.brief h2 { font-size: 2rem; line-height: 1 }
+.place { color: var(--dim); font-size: 0.75rem; font-weight: 600; letter-spacing: 0.1em; text-transform: uppercase }
+.advice { color: var(--dim); line-height: 1.4 }
 .goal b { color: var(--rose) }
 .stage { grid-area: stage; min-height: 0 }
 .over :global(.spotlight) { display: none }

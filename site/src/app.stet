@@ -1,4 +1,7 @@
+// The page's layout.
+import icons { Icon }
 import ./board { Board }
+import ./clock { TourClock }
 import ./controls
 import ./countdown { Countdown }
 import ./forecast { Forecast }
@@ -6,24 +9,15 @@ import ./keys
 import ./play
 import ./report
 import ./targets { Targets }
+import ./tour
+import ./venue
 
 view Page() {
   <div class="night dark" on.keydown={keys.press(event)}>
-    <header>
-      <h1>"Ten Seconds to Midnight"</h1>
-    </header>
+    <Masthead/>
     <main>
-      <section class="brief">
-        <p class="goal">"Be right beside " <b>"Robin"</b> " when the count runs out."</p>
-      </section>
-      <div class="stage" class.over={play.shown_ending is not none}>
-        <Board plaza={play.game.crowd.plaza} scene={play.shown}>
-          if play.is_settled {
-            <Targets/>
-            <Forecast/>
-          }
-        </Board>
-      </div>
+      <Brief/>
+      <Stage/>
       <section class="desk">
         <report.Status/>
         if play.shown_ending is some(ending) {
@@ -35,5 +29,42 @@ view Page() {
       </section>
       <Countdown/>
     </main>
+  </div>
+}
+
+view Masthead() {
+  var is_touring = false
+
+  <header>
+    <hgroup>
+      <h1>"Ten Seconds to Midnight"</h1>
+      <p class="goal">"Be right beside " <b>"Robin"</b> " when the count runs out."</p>
+    </hgroup>
+    <nav>
+      <button class="ghost" aria-label="Cities" on.click={@is_touring = true}>
+        <Icon name={icons.globe}/><span>"Cities"</span>
+      </button>
+    </nav>
+  </header>
+  if @is_touring { <TourClock on.close={@is_touring = false}/> }
+}
+
+view Brief() {
+  <section class="brief">
+    <p class="place">"{venue.city.number()} of 12 · {venue.city.place}"</p>
+    <h2>{venue.city.title}</h2>
+    <p class="advice">{tour.advice_in(venue.city)}</p>
+  </section>
+}
+
+// The key keeps one city's guests from sliding into the places of the next one's.
+view Stage() {
+  <div class="stage" class.over={play.shown_ending is not none} key={venue.city}>
+    <Board plaza={play.game.crowd.plaza} scene={play.shown}>
+      if play.is_settled {
+        <Targets/>
+        <Forecast/>
+      }
+    </Board>
   </div>
 }

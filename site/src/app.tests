@@ -99,3 +99,13 @@ test "an Undo in the middle of a surge leaves no trace of it" {
     wait(100ms)
   }
 }
+
+test "the player is warned before being swept out, and can undo it" {
+  tab = open_tab("/?city=new_york")
+  play_moves(tab, ".")
+  expect tab.count(css(".for-player .exit")) == 1
+  play_moves(tab, ".")
+  expect status(tab) == "The crowd carried you out of the square."
+  tab.click("Undo")
+  expect is_at(tab, "You", 1, 4) and not tab.is_visible("Swept away!")
+}

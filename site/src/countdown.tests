@@ -20,3 +20,10 @@ test "pointing at a later count lights up its revelers for as long as the pointe
   tab.hover("Undo")
   expect tab.count(css(".ready")) == 0
 }
+
+test "each count shows the hats in the crowd that divide it" {
+  tab = open_tab("/?city=new_york")
+  hats = List.filled_by(10, row => tab.texts(css("li:nth-child({row + 1}) .hat")).join(" "))
+  expect hats == ["2 5 10", "3 9", "2 4 8", "7", "2 3 6", "5", "2 4", "3", "2", ""]
+  expect tab.texts(css(".news")) == ["Your move. On 10, the twos, fives and tens surge."]
+}

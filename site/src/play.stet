@@ -2,11 +2,11 @@
 import extra/undo
 import ./game { Game, Move, first_count }
 import ./scene { Scene }
-import ./tour
+import ./venue
 
 const scene_time = 260ms
 
-pub var game = Game(tour.puzzle_in(:auckland).crowd)
+pub var game = Game(venue.puzzle.crowd)
 
 // Whether the last thing that the player tried was a step that can't be taken.
 pub var was_blocked = false
@@ -31,6 +31,14 @@ pub live shown_ending = if @is_settled { @game.ending() } else { none }
 pub live can_undo = @history.can_undo()
 pub live can_redo = @history.can_redo()
 
+task follow_venue {
+  restart on venue.puzzle
+
+  clear_turn()
+  @history.clear()
+  @game = Game(venue.puzzle.crowd)
+}
+
 pub fn aim(move: Move?) { @aimed_move = move }
 
 pub fn peek(count: Int?) { @peeked_count = count }
@@ -45,6 +53,7 @@ pub fn make_move(move: Move) {
   clear_turn()
   show_turn(scene.turn(@game, move))
   @history.record(replace(edit @game, next))
+  if @game.ending() == :together { venue.mark_solved() }
 }
 
 action show_turn(scenes: List<Scene>) {

@@ -1,6 +1,7 @@
 // How the game stands, in words.
 import ./game { Ending }
 import ./play
+import ./venue
 import ./words
 
 pub view Status() {
@@ -22,6 +23,10 @@ pub view Result(ending: Ending) {
   <section class="result" class.won={ending == :together}>
     <h2>{words.headline(ending)}</h2>
     <p>{words.story(ending)}</p>
-    <button class="primary" autofocus on.click={play.start_over()}>"Try again"</button>
+    if ending == :together and venue.city.next() is some(next) {
+      <button class="primary" autofocus on.click={venue.go_to(next)}>"On to {next.title}"</button>
+    } else {
+      <button class="primary" autofocus on.click={play.start_over()}>"Try again"</button>
+    }
   </section>
 }

@@ -1,4 +1,5 @@
 // Twelve cities, in the order that midnight reaches them.
+import json { Json }
 import ./puzzle { Puzzle }
 import ./tour_crowds
 
@@ -16,6 +17,8 @@ pub table City  | title: Str      | place: Str {
   new_york      | "New York"      | "Times Square"
   san_francisco | "San Francisco" | "Union Square"
 }
+
+pub City is Json
 
 pub fn City.number(self) -> Int { Int(self) + 1 }
 

@@ -1,0 +1,32 @@
+.tour { width: min(94vw, 540px, 82dvh) }
+.clock { position: relative; aspect-ratio: 1; container-type: inline-size }
+.clock > svg { display: block; width: 100%; height: auto }
+.ticks { fill: var(--night); stroke: var(--dim); stroke-width: 1.4; stroke-dasharray: 0.12 0.88 }
+.hand { stroke: var(--dim); stroke-width: 0.9; stroke-linecap: round }
+.short { stroke: var(--gold); stroke-width: 1.8 }
+.pin { fill: var(--gold) }
+
+.hour {
+  position: absolute;
+  display: grid;
+  justify-items: center;
+  gap: 2px;
+  width: auto;
+  height: auto;
+  padding: 2px;
+  translate: -50% -50%;
+  font-size: clamp(10px, 2.9cqw, 14px);
+  white-space: nowrap;
+}
+.hour b {
+  display: grid;
+  place-items: center;
+  width: 10.5cqw;
+  aspect-ratio: 1;
+  border: 2px solid var(--edge);
+  border-radius: 50%;
+  background: var(--night);
+  font-size: 4.4cqw;
+}
+.hour:hover b { border-color: var(--cream) }
+.solved b { border-color: var(--gold); background: var(--gold); color: var(--night) }

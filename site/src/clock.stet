@@ -1,0 +1,61 @@
+// The tour as a clock face, with a city at each hour.
+import icons { Icon }
+import math { tau }
+import widgets/dialog
+import ./tour { City }
+import ./venue
+
+pub view TourClock(on.close) {
+  <dialog.Dialog class="tour" aria-label="The tour" on.close={on.close()}>
+    <header>
+      <hgroup>
+        <h2>"Chase midnight west"</h2>
+        <p class="tally">"{venue.solved.size} of {City.all.size} cities solved"</p>
+      </hgroup>
+      <button class="ghost icon" aria-label="Close" on.click={on.close()}>
+        <Icon name={icons.x}/>
+      </button>
+    </header>
+    <div class="clock">
+      <Dial hour={venue.city.number()}/>
+      for city in City.all {
+        <Hour
+          city={city}
+          on.pick={
+            venue.go_to(city)
+            on.close()
+          }
+        />
+      }
+    </div>
+  </dialog.Dialog>
+}
+
+view Dial(hour: Int) {
+  <svg viewBox="-50 -50 100 100" aria-hidden="true">
+    <circle class="ticks" r="25" pathLength="60"/>
+    <path class="hand" d="M 0 3 V -21"/>
+    <path class="hand short" d="M 0 3 V -15" transform="rotate({hour * 30})"/>
+    <circle class="pin" r="1.8"/>
+  </svg>
+}
+
+view Hour(city: City, on.pick) {
+  live angle = tau * F64(city.number()) / 12.0
+  live is_solved = venue.solved.has(city)
+
+  <button
+    class="plain hour"
+    class.solved={@is_solved}
+    aria-label={if @is_solved { "{city.title}, solved" } else { city.title }}
+    autofocus={venue.city == city}
+    style.left="{50.0 + 41.0 * @angle.sin()}%"
+    style.top="{50.0 - 41.0 * @angle.cos()}%"
+    on.click={on.pick()}
+  >
+    <b>
+      if @is_solved { <Icon name={icons.sparkles}/> } else { "{city.number()}" }
+    </b>
+    <span>{city.title}</span>
+  </button>
+}

@@ -1,0 +1,72 @@
+import test_tabs { css, open_tab, wait }
+import ./page_helpers { is_at, play_moves, press_moves, status }
+import ./words
+
+with test_tabs
+
+test "the whole tour can be won, one city after another" {
+  set_time_limit(120s)
+  tab = open_tab("/")
+  for stop in City.all {
+    expect tab.texts(css(".brief h2")) == [stop.title]
+    for move in tour.puzzle_in(stop).solution { tab.click(words.move_name(move)) }
+    wait(1s)
+    expect tab.is_visible("Happy New Year!")
+    if stop.next() is some(next) { tab.click("On to {next.title}") }
+  }
+
+  tab.click("Cities")
+  expect tab.is_visible("12 of 12 cities solved")
+}
+
+test "a win counts once and outlasts a reload, and a loss doesn't count" {
+  tab = open_tab("/")
+  play_moves(tab, ">>v.......")
+  tab.press("z")
+  play_moves(tab, ".")
+  tab.reload()
+  expect tab.texts(css(".brief h2")) == ["Sydney"]
+  play_moves(tab, "..........")
+  tab.click("Cities")
+  expect tab.is_visible("1 of 12 cities solved")
+  expect tab.texts(css(".solved span")) == ["Auckland"]
+}
+
+test "changing city in the middle of a surge starts afresh, and so does going Back" {
+  tab = open_tab("/")
+  press_moves(tab, ">>")
+  tab.click("Cities")
+  tab.click("Tokyo")
+  expect is_at(tab, "You", 1, 4) and tab.is_disabled("Undo")
+  wait(1s)
+  expect is_at(tab, "You", 1, 4) and status(tab) == "Your move. On 10, the twos and fives surge."
+  tab.back()
+  expect is_at(tab, "You", 1, 2) and tab.is_disabled("Redo")
+}
+
+test "the keys don't play while the clock is open" {
+  tab = open_tab("/")
+  tab.click("Cities")
+  tab.press("right")
+  tab.press("escape")
+  expect is_at(tab, "You", 1, 2)
+  play_moves(tab, ">.")
+  expect tab.texts(css(".current b")) == ["8"] and tab.count(css("dialog")) == 0
+}
+
+test "an unknown city and damaged progress lead to the start of the tour" {
+  tab = open_tab("/?city=atlantis")
+  tab.store(:local, "progress", "nonsense")
+  tab.reload()
+  expect tab.texts(css(".brief h2")) == ["Auckland"]
+}
+
+test "wins in two tabs are both kept" {
+  one = open_tab("/?city=auckland")
+  other = open_tab("/?city=sydney")
+  press_moves(one, ">>v......")
+  press_moves(other, ">><^>...>.")
+  play_moves(one, ".")
+  other.click("Cities")
+  expect other.texts(css(".solved span")) == ["Auckland", "Sydney"]
+}
