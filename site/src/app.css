@@ -6,6 +6,19 @@
   color: var(--cream);
 }
 
+header {
+  grid-area: 1 / 1;
+  display: flex;
+  align-items: start;
+  justify-content: space-between;
+  width: min(100%, 1480px);
+  margin: 0 auto;
+  padding: 18px 24px;
+}
+h1 { margin: 0; color: var(--gold); font-size: clamp(1.15rem, 2.7vw, 2.4rem); font-style: italic }
+.goal { margin: 2px 0 0; color: var(--cream); font-size: 1rem }
+nav { display: flex; gap: 2px }
+
 main {
   display: grid;
   grid-template: "brief stage counts" auto "desk stage counts" minmax(0, 1fr) / 270px minmax(0, 1fr) 220px;
@@ -22,7 +35,6 @@ main {
 .advice { color: var(--dim); line-height: 1.4 }
 .goal b { color: var(--rose) }
 .stage { grid-area: stage; min-height: 0 }
-.over :global(.spotlight) { display: none }
 .desk { grid-area: desk; display: grid; gap: 12px; align-content: start; align-items: center }
 
 @media (width < 900px) {
@@ -33,6 +45,12 @@ main {
     max-width: 640px;
     padding: 8px 8px 24px;
   }
+  header { padding: 4px 4px 0 12px }
+  h1 { line-height: 34px; white-space: nowrap }
+  .goal { max-width: calc(50vw - 60px); font-size: 0.8rem; line-height: 1.3 }
+  nav { gap: 0 }
+  nav button { width: 36px; padding: 0 }
+  nav span { display: none }
   .brief { padding: 0 8px }
   .stage :global(svg) { height: auto; max-height: 90dvh }
   .desk { grid-template-columns: 3fr 2fr; gap: 10px }

@@ -8,12 +8,14 @@ import ./forecast { Forecast }
 import ./keys
 import ./play
 import ./report
+import ./sky { Confetti, Sky }
 import ./targets { Targets }
 import ./tour
 import ./venue
 
 view Page() {
   <div class="night dark" on.keydown={keys.press(event)}>
+    <Sky city={venue.city} count={play.called_count} is_celebrating={play.is_celebrating}/>
     <Masthead/>
     <main>
       <Brief/>
@@ -29,6 +31,7 @@ view Page() {
       </section>
       <Countdown/>
     </main>
+    if play.is_celebrating { <Confetti/> }
   </div>
 }
 
@@ -59,7 +62,12 @@ view Brief() {
 
 // The key keeps one city's guests from sliding into the places of the next one's.
 view Stage() {
-  <div class="stage" class.over={play.shown_ending is not none} key={venue.city}>
+  <div
+    class="stage"
+    class.over={play.shown_ending is not none}
+    class.celebrating={play.is_celebrating}
+    key={venue.city}
+  >
     <Board plaza={play.game.crowd.plaza} scene={play.shown}>
       if play.is_settled {
         <Targets/>

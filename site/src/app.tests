@@ -109,3 +109,17 @@ test "the player is warned before being swept out, and can undo it" {
   tab.click("Undo")
   expect is_at(tab, "You", 1, 4) and not tab.is_visible("Swept away!")
 }
+
+test "the dial holds a number while its revelers move, and only a win brings fireworks" {
+  tab = open_tab("/")
+  tab.press("right")
+  expect tab.texts(css(".count")) == ["10"]
+  wait(1s)
+  expect tab.texts(css(".count")) == ["9"] and tab.count(css(".bulb.lit")) == 9
+  play_moves(tab, ">v......^")
+  expect tab.texts(css(".count")) == ["12:00"] and tab.is_visible("So close!")
+  expect tab.count(css(".firework")) == 0
+  tab.press("z")
+  play_moves(tab, ".")
+  expect tab.count(css(".firework")) > 0
+}

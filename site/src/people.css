@@ -33,6 +33,11 @@ text { fill: var(--night); font-weight: 800; text-anchor: middle }
 .ready .body { animation: bounce 500ms ease-in-out infinite alternate }
 .shoved .body { animation: stumble 260ms }
 .leaving { opacity: 0 }
+:global(.celebrating) .hands { translate: 0 -20px }
+:global(.celebrating) .person .body { animation: cheer 360ms ease-out infinite alternate }
+:global(.celebrating) .person:nth-child(odd) .body { animation-delay: -360ms }
+:global(.celebrating) .halo { --own: var(--gold); filter: drop-shadow(0 0 14px var(--gold)) }
+:global(.over) .spotlight, :global(.over) .arrow { display: none }
 
 .player { --own: var(--cream); --wool: #3d7bff; --skin: #e0a878 }
 .friend { --own: var(--rose); --wool: #e8336b; --skin: #bd8052 }
@@ -43,9 +48,10 @@ text { fill: var(--night); font-weight: 800; text-anchor: middle }
 .name { font-size: 17px }
 
 @keyframes stumble { 30% { rotate: 14deg } 70% { rotate: -9deg } }
+@keyframes cheer { to { translate: 0 -9px } }
 @keyframes bounce { to { translate: 0 -3px } }
 
 @media (prefers-reduced-motion: reduce) {
   .person { transition: none }
-  .person .body { animation: none }
+  .person .body { animation: none !important }
 }

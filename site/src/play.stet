@@ -26,8 +26,10 @@ var passing_scene: Scene? = none
 pub live shown =
   @passing_scene else scene.before_count(@game.crowd, @peeked_count else @game.count())
 
+pub live called_count = @passing_scene?.count else @game.count()
 pub live is_settled = @passing_scene is none
 pub live shown_ending = if @is_settled { @game.ending() } else { none }
+pub live is_celebrating = @shown_ending == :together
 pub live can_undo = @history.can_undo()
 pub live can_redo = @history.can_redo()
 
