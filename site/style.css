@@ -4,6 +4,7 @@
 
 :root {
   --radius: 12px;
+  --font-size: 0.9375rem;
   --font-heading: "Iowan Old Style", "Palatino Linotype", Palatino, Georgia, serif;
   --night: #12132f;
   --panel: #1d1f47;
@@ -30,4 +31,4 @@ body { margin: 0; background: var(--night); color: var(--cream) }
 
 dialog { border: 1px solid var(--edge); background: var(--panel); color: var(--cream) }
 dialog header { display: flex; align-items: start; justify-content: space-between }
-dialog h2 { margin: 0; font-size: 1.5rem }
+dialog h2 { margin: 0; font: 700 1.7rem/1.2 var(--font-heading) }

@@ -21,7 +21,7 @@ nav { display: flex; gap: 2px }
 
 main {
   display: grid;
-  grid-template: "brief stage counts" auto "desk stage counts" minmax(0, 1fr) / 270px minmax(0, 1fr) 220px;
+  grid-template: "brief stage counts" auto "desk stage counts" minmax(0, 1fr) / 250px minmax(0, 1fr) clamp(175px, 19.5vw, 250px);
   gap: 12px 24px;
   width: min(100%, 1480px);
   margin: 0 auto;
@@ -30,7 +30,7 @@ main {
 
 .brief { grid-area: brief; display: grid; gap: 6px; align-content: start }
 .brief :is(h2, p) { margin: 0 }
-.brief h2 { font-size: 2rem; line-height: 1 }
+.brief h2 { font: 700 2.1rem/1 var(--font-heading) }
 .place { color: var(--dim); font-size: 0.75rem; font-weight: 600; letter-spacing: 0.1em; text-transform: uppercase }
 .advice { color: var(--dim); line-height: 1.4 }
 .goal b { color: var(--rose) }
@@ -40,7 +40,7 @@ main {
 @media (width < 900px) {
   .night { grid-template-rows: 140px 1fr; height: auto; min-height: 100dvh }
   main {
-    grid-template: "counts" "stage" "desk" "brief" 1fr / minmax(0, 1fr);
+    grid-template: "brief" "counts" "stage" "desk" 1fr / minmax(0, 1fr);
     gap: 10px;
     max-width: 640px;
     padding: 8px 8px 24px;
@@ -51,7 +51,10 @@ main {
   nav { gap: 0 }
   nav button { width: 36px; padding: 0 }
   nav span { display: none }
-  .brief { padding: 0 8px }
+  .brief { grid-template-columns: auto 1fr; align-items: baseline; gap: 4px 10px; padding: 0 4px }
+  .brief h2 { order: -1; font-size: 1.4rem }
+  .place { font-size: 0.65rem }
+  .advice { grid-column: 1 / -1 }
   .stage :global(svg) { height: auto; max-height: 90dvh }
   .desk { grid-template-columns: 3fr 2fr; gap: 10px }
 }

@@ -1,4 +1,4 @@
-import test_tabs { BrowserTab, css, open_tab, wait }
+import test_tabs { BrowserTab, css, open_blank_tab, open_tab, wait }
 import ./page_helpers { play_moves }
 
 with test_tabs
@@ -50,4 +50,14 @@ test "the forecast follows the pointer, and otherwise supposes that the player s
   play_moves(tab, "v.")
   expect tab.attribute(route, "points") == "300,200 400,200"
   expect is_on_stone(tab, ".for-player circle", 5, 3)
+}
+
+test "the largest crowd fits a phone, and can be played by touch" {
+  tab = open_blank_tab()
+  tab.add_touch_screen()
+  tab.resize(360, 740)
+  tab.visit("/?city=san_francisco")
+  expect not tab.overflows_horizontally(css("html"))
+  tab.tap(css(".target[data-move=right]"))
+  expect tab.texts(css(".current b")) == ["9"]
 }

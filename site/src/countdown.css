@@ -12,6 +12,7 @@ li { display: grid; margin: 0 }
 button {
   display: flex;
   align-items: center;
+  justify-content: start;
   gap: 10px;
   height: auto;
   min-height: 0;

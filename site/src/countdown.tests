@@ -15,8 +15,8 @@ test "the countdown lists the moves that were made, and goes back to any of them
 test "pointing at a later count lights up its revelers for as long as the pointer stays" {
   tab = open_tab("/")
   play_moves(tab, ".")
-  tab.hover("On 4, the twos surge.")
-  expect tab.count(css(".ready")) == 6
+  tab.hover("On 4, the twos and fours surge.")
+  expect tab.texts(css(".ready .hat-number")).sorted().join("") == "22222244"
   tab.hover("Undo")
   expect tab.count(css(".ready")) == 0
 }

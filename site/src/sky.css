@@ -5,7 +5,8 @@
   background: linear-gradient(#0b0d26, #231a55 55%, #6b3275);
 }
 .stars { stroke: #fff; stroke-width: 1.4; stroke-linecap: round; opacity: 0.45 }
-.walls, .mast { fill: #16153a }
+.walls { fill: #16153a }
+.mast { fill: #8a6a2c }
 .windows { fill: #ffd680; opacity: 0.55 }
 .landmark { fill: #f0bd7c; fill-rule: evenodd; filter: drop-shadow(0 0 10px #ff9a4d88) }
 

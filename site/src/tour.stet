@@ -40,7 +40,7 @@ pub table puzzle_in(city: City) -> Puzzle {
 }
 
 pub table advice_in(city: City) -> Str {
-  :auckland      => "Twos step forward on 10, 8, 6, 4 and 2. Slip in front of one, and let it carry you."
+  :auckland      => "Revelers step on each multiple of their hat. Slip in front of a two, and let it carry you."
   :sydney        => "Threes go on 9, 6 and 3. Robin gets shoved too, so aim for where Robin will be."
   :tokyo         => "Fours go on 8 and 4, and fives on 10 and 5. Sometimes the best step is none."
   :shanghai      => "A hat above five steps just once. Each is a door that opens on its own number."

@@ -12,11 +12,11 @@ fn checked(solution: Str, drawing: Str) -> Puzzle {
 pub const auckland = checked(
   ">>v.......",
   """
-    .   .   .   2v  .   .   .
-    P   .   .   2^  .   .   .
+    .   .   .   2v  6>  .   8<
+    P   .   .   2^  8>  .   .
     2>  .   .   .   .   .   .
-    .   .   .   2v  .   .   F
-    .   .   .   2^  .   .   2<
+    4>  .   6<  2v  .   .   F
+    4>  .   .   2^  .   .   2<
     """,
 )
 
