@@ -12,6 +12,7 @@
   --cream: #fff6e0;
   --dim: #b0b2dc;
   --gold: #ffc93c;
+  --hint: #6dffb8;
   --rose: #ff7d9c;
 }
 

@@ -17,6 +17,7 @@ button { touch-action: manipulation }
   font-size: 1.2rem;
 }
 .pad small { color: inherit; font-size: 0.7rem }
+.pad .hinted { border: 2px solid var(--hint); color: var(--hint) }
 .pad .blocked { opacity: 0.35 }
 [data-move="up"] { grid-area: up }
 [data-move="left"] { grid-area: left }

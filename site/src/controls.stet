@@ -23,6 +23,7 @@ pub view Pad() {
       <button
         data-move={move.word()}
         class.blocked={play.game.crowd_after(move) is none}
+        class.hinted={play.hint == :make(move)}
         aria-label={words.move_name(move)}
         on.click={play.make_move(move)}
         on.pointermove={play.aim(move)}
@@ -45,6 +46,9 @@ pub view Tools() {
     </button>
     <button class="ghost" disabled={not play.can_undo} on.click={play.start_over()}>
       <Icon name={icons.rotate_ccw}/>"Restart"
+    </button>
+    <button class="ghost" disabled={play.is_won} on.click={play.ask_for_hint()}>
+      <Icon name={icons.lightbulb}/>"Hint"
     </button>
   </div>
 }

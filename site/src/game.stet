@@ -54,8 +54,12 @@ pub fn Game.after(self, move: Move) -> Game? {
   Game { crowd: surge.after_count(crowd, @count()), moves: (copy @moves) + [move] }
 }
 
-pub fn Game.is_won_by(self, moves: [Move]) -> Bool {
+pub fn Game.after_all(self, moves: [Move]) -> Game? {
   var game = copy self
-  for move in moves { game = game.after(move) else return false }
-  game.ending() == :together
+  for move in moves { game = try game.after(move) }
+  game
+}
+
+pub fn Game.is_won_by(self, moves: [Move]) -> Bool {
+  @after_all(moves) is some(game) and game.ending() == :together
 }

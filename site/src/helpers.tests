@@ -30,7 +30,5 @@ pub fn moves_of(text: Str) -> List<Move> {
 }
 
 pub fn played(crowd: Str, moves: Str) -> Game {
-  var game = Game(crowd_of(crowd))
-  for move in moves_of(moves) { game = game.after(move) else panic("a move can't be made") }
-  game
+  Game(crowd_of(crowd)).after_all(moves_of(moves)) else panic("a move can't be made")
 }

@@ -3,7 +3,7 @@ import widgets/shortcuts { Command }
 import ./game { Move }
 import ./play
 
-pub type Order = move(Move) | undo | redo | restart
+pub type Order = move(Move) | undo | redo | restart | hint
 
 pub const commands: List<Command<Order>> = [
   Command { id: :move(:step(:left)), label: "Step left", keys: "left" },
@@ -14,6 +14,7 @@ pub const commands: List<Command<Order>> = [
   Command { id: :undo, label: "Undo", keys: "z" },
   Command { id: :redo, label: "Redo", keys: "y" },
   Command { id: :restart, label: "Restart", keys: "r" },
+  Command { id: :hint, label: "Hint", keys: "h" },
 ]
 
 var listener = shortcuts.Listener()
@@ -26,5 +27,6 @@ pub fn press(event: KeyEvent) {
     :undo => play.take_back()
     :redo => play.redo()
     :restart => play.start_over()
+    :hint => play.ask_for_hint()
   }
 }

@@ -24,3 +24,13 @@ pub fn status(tab: BrowserTab) -> Text { tab.texts(css(".news")).join("") }
 pub fn is_at(tab: BrowserTab, who: Str, column: Int, row: Int) -> Bool {
   tab.count(css(".stage [aria-label='{who}, column {column}, row {row}']")) == 1
 }
+
+// Each hint begins with the name of the button to press.
+pub fn win_by_hints(tab: BrowserTab) {
+  for _ in 0..10 {
+    tab.click("Hint")
+    advice = status(tab)
+    tab.click(advice.cut('.').0)
+    wait(1s)
+  }
+}

@@ -1,6 +1,7 @@
 // The game that's being played, and the ways to change it.
 import extra/undo
 import ./game { Game, Move, first_count }
+import ./hints { Hint }
 import ./scene { Scene }
 import ./venue
 
@@ -17,6 +18,8 @@ pub var aimed_move: Move? = none
 // A later count whose revelers are lit up in place of the coming one's.
 var peeked_count: Int? = none
 
+pub var hint: Hint? = none
+
 var history = undo.History<Game>.new()
 
 // A move changes the game at once, and the picture catches up a scene at a time. So nothing has to
@@ -29,7 +32,8 @@ pub live shown =
 pub live called_count = @passing_scene?.count else @game.count()
 pub live is_settled = @passing_scene is none
 pub live shown_ending = if @is_settled { @game.ending() } else { none }
-pub live is_celebrating = @shown_ending == :together
+pub live is_won = @game.ending() == :together
+pub live is_celebrating = @is_won and @is_settled
 pub live can_undo = @history.can_undo()
 pub live can_redo = @history.can_redo()
 
@@ -55,7 +59,7 @@ pub fn make_move(move: Move) {
   clear_turn()
   show_turn(scene.turn(@game, move))
   @history.record(replace(edit @game, next))
-  if @game.ending() == :together { venue.mark_solved() }
+  if @is_won { venue.mark_solved() }
 }
 
 action show_turn(scenes: List<Scene>) {
@@ -84,11 +88,18 @@ pub fn redo() {
   @history.redo(edit @game)
 }
 
+pub fn ask_for_hint() {
+  if @is_won { return }
+  clear_turn()
+  @hint = hints.hint_after(venue.puzzle, @game.moves)
+}
+
 // Drops whatever was only about the position that's being left.
 fn clear_turn() {
   show_turn.stop()
   @passing_scene = none
   @was_blocked = false
   @aimed_move = none
+  @hint = none
   @peeked_count = none
 }

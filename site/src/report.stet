@@ -1,12 +1,15 @@
 // How the game stands, in words.
 import ./game { Ending }
+import ./hints { Hint }
 import ./play
 import ./venue
 import ./words
 
 pub view Status() {
-  <p class="news" role="status" class.sr-only={play.shown_ending is not none}>
-    if play.shown_ending is some(ending) {
+  <p class="news" role="status" class.sr-only={play.shown_ending is not none and play.hint is none}>
+    if play.hint is some(hint) {
+      <Advice hint={hint}/>
+    } else if play.shown_ending is some(ending) {
       {words.story(ending)}
     } else if play.game.ending() is not none {
       "Hold your breath…"
@@ -17,6 +20,19 @@ pub view Status() {
       {words.coming_surge(play.game.crowd, play.game.count())}
     }
   </p>
+}
+
+view Advice(hint: Hint) {
+  match hint {
+    :make(move) => {
+      <b>"{words.move_name(move)}. "</b>
+      "That leads to Robin."
+    }
+    :go_back(count) => {
+      "There’s no way to Robin from here. "
+      <button class="link" on.click={play.rewind_to(count)}>"Rewind to {count}"</button>
+    }
+  }
 }
 
 pub view Result(ending: Ending) {

@@ -9,6 +9,9 @@ path {
   stroke-linecap: round;
   stroke-linejoin: round;
 }
+.hinted { color: var(--hint) }
+.hinted rect { fill-opacity: 0.3; stroke: currentColor; stroke-width: 5 }
+.hinted path { stroke-opacity: 1 }
 
 @media (hover: hover) {
   .target:hover rect { fill-opacity: 0.2 }

@@ -1,0 +1,34 @@
+import test_tabs { css, open_tab, wait }
+import ./helpers { crowd_of, moves_of }
+import ./page_helpers { play_moves, status, win_by_hints }
+
+test "a hint goes back no further than it has to" {
+  puzzle = Puzzle.checked(crowd_of("P . . . F"), moves_of(">>>.......")) else panic("no puzzle")
+  expect hint_after(puzzle, moves_of(".......")) == :make(:step(:right))
+  expect hint_after(puzzle, moves_of(each("........", ".........."))) == :go_back(3)
+}
+
+test "following the hints wins the hardest city" with test_tabs {
+  tab = open_tab("/?city=san_francisco")
+  win_by_hints(tab)
+  expect tab.is_visible("Happy New Year!") and tab.is_disabled("Hint")
+}
+
+test "a hint is marked on the board, and goes when the position changes" with test_tabs {
+  tab = open_tab("/")
+  play_moves(tab, ">>v")
+  tab.press("h")
+  expect status(tab) == "Stand still. That leads to Robin."
+  expect tab.attribute(css(".target.hinted"), "data-move") == "stay"
+  tab.press("z")
+  expect tab.count(css(".hinted")) == 0
+}
+
+test "after a loss, the hint offers the way back" with test_tabs {
+  tab = open_tab("/")
+  play_moves(tab, ">>v......^")
+  tab.click("Hint")
+  expect status(tab) == "There’s no way to Robin from here. Rewind to 1"
+  tab.click("Rewind to 1")
+  expect tab.texts(css(".count")) == ["1"]
+}
