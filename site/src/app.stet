@@ -15,7 +15,7 @@ import ./venue
 
 view Page() {
   <div class="night dark" on.keydown={keys.press(event)}>
-    <Sky city={venue.city} count={play.called_count} is_celebrating={play.is_celebrating}/>
+    <Sky city={venue.backdrop} count={play.called_count} is_celebrating={play.is_celebrating}/>
     <Masthead/>
     <main>
       <Brief/>
@@ -54,9 +54,20 @@ view Masthead() {
 
 view Brief() {
   <section class="brief">
-    <p class="place">"{venue.city.number()} of 12 · {venue.city.place}"</p>
-    <h2>{venue.city.title}</h2>
-    <p class="advice">{tour.advice_in(venue.city)}</p>
+    match venue.here {
+      :city(city) => {
+        <p class="place">"{city.number()} of {tour.City.all.size} · {city.place}"</p>
+        <h2>{city.title}</h2>
+        <p class="advice">{tour.advice_in(city)}</p>
+      }
+      :party(party) => {
+        <p class="place">"{party.turnout.title} · Crowd {party.number}"</p>
+        <h2>"After-party"</h2>
+        <p class="advice">
+          "There’s a way through. Send this page’s address to a friend, and they’ll get the same crowd."
+        </p>
+      }
+    }
   </section>
 }
 
@@ -66,7 +77,7 @@ view Stage() {
     class="stage"
     class.over={play.shown_ending is not none}
     class.celebrating={play.is_celebrating}
-    key={venue.city}
+    key={venue.here}
   >
     <Board plaza={play.game.crowd.plaza} scene={play.shown}>
       if play.is_settled {

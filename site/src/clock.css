@@ -1,4 +1,4 @@
-.tour { width: min(94vw, 540px, 82dvh) }
+.tour { width: min(94vw, 540px, max(72dvh, 340px)) }
 .clock { position: relative; aspect-ratio: 1; container-type: inline-size }
 .clock > svg { display: block; width: 100%; height: auto }
 .ticks { fill: var(--night); stroke: var(--dim); stroke-width: 1.4; stroke-dasharray: 0.12 0.88 }
@@ -30,3 +30,11 @@
 }
 .hour:hover b { border-color: var(--cream) }
 .solved b { border-color: var(--gold); background: var(--gold); color: var(--night) }
+
+.parties { display: flex; flex-wrap: wrap; align-items: center; gap: 6px; padding-top: 14px; border-top: 1px solid var(--edge) }
+.parties p { display: grid; flex: 1 0 160px; margin: 0 }
+.parties button { flex: 1 }
+
+@media (width < 520px) {
+  .parties p { flex-basis: 100% }
+}

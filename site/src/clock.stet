@@ -2,6 +2,7 @@
 import icons { Icon }
 import math { tau }
 import widgets/dialog
+import ./party { Turnout }
 import ./tour { City }
 import ./venue
 
@@ -17,7 +18,7 @@ pub view TourClock(on.close) {
       </button>
     </header>
     <div class="clock">
-      <Dial hour={venue.city.number()}/>
+      <Dial hour={venue.backdrop.number()}/>
       for city in City.all {
         <Hour
           city={city}
@@ -26,6 +27,19 @@ pub view TourClock(on.close) {
             on.close()
           }
         />
+      }
+    </div>
+    <div class="parties">
+      <p><b>"After-party"</b><small>"A new crowd every time"</small></p>
+      for turnout in Turnout.all {
+        <button
+          on.click={
+            venue.throw_party(turnout)
+            on.close()
+          }
+        >
+          {turnout.title}
+        </button>
       }
     </div>
   </dialog.Dialog>
@@ -48,7 +62,7 @@ view Hour(city: City, on.pick) {
     class="plain hour"
     class.solved={@is_solved}
     aria-label={if @is_solved { "{city.title}, solved" } else { city.title }}
-    autofocus={venue.city == city}
+    autofocus={venue.here == :city(city)}
     style.left="{50.0 + 41.0 * @angle.sin()}%"
     style.top="{50.0 - 41.0 * @angle.cos()}%"
     on.click={on.pick()}

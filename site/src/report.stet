@@ -39,10 +39,25 @@ pub view Result(ending: Ending) {
   <section class="result" class.won={ending == :together}>
     <h2>{words.headline(ending)}</h2>
     <p>{words.story(ending)}</p>
-    if ending == :together and venue.city.next() is some(next) {
-      <button class="primary" autofocus on.click={venue.go_to(next)}>"On to {next.title}"</button>
+    if ending == :together {
+      <Onward/>
     } else {
       <button class="primary" autofocus on.click={play.start_over()}>"Try again"</button>
     }
   </section>
+}
+
+view Onward() {
+  match venue.here {
+    :city(city) => if city.next() is some(next) {
+      <button class="primary" autofocus on.click={venue.go_to(next)}>"On to {next.title}"</button>
+    } else {
+      <button class="primary" autofocus on.click={venue.throw_party(:packed)}>
+        "To the after-party"
+      </button>
+    }
+    :party(party) => <button class="primary" autofocus on.click={venue.throw_party(party.turnout)}>
+      "Another crowd"
+    </button>
+  }
 }

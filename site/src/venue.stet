@@ -2,7 +2,10 @@
 import json { Json }
 import router
 import storage
+import ./party { Party, Turnout }
 import ./tour { City }
+
+pub type Venue = city(City) | party(Party)
 
 data Progress { solved: List<City> = [] }
 Progress is Json
@@ -15,12 +18,33 @@ pub live solved = @progress.value.solved
 // opened.
 var home = City.all.first_where(it => not @solved.has(it)) else City.auckland
 
-pub live city = City.from_name(router.query("city") else "") else @home
-pub live puzzle = tour.puzzle_in(@city)
+pub live here = read_address() else Venue.city(@home)
+
+pub live puzzle = match @here {
+  :city(city) => tour.puzzle_in(city)
+  :party(party) => party.puzzle()
+}
+
+// The city whose skyline is drawn. A party borrows one.
+pub live backdrop = match @here {
+  :city(city) => city
+  :party(party) => City.all[Int(party.number) % City.all.size]
+}
+
+fn read_address() -> Venue? {
+  if router.query("city") is some(name) { return :city(try City.from_name(name)) }
+  turnout = try Turnout.from_name(try router.query("party"))
+  number = try (try router.query("crowd")).to_int()
+  :party(Party { turnout, number: try u32.of(number) })
+}
 
 pub fn go_to(city: City) { router.push("?city={city.name}") }
 
+pub fn throw_party(turnout: Turnout) {
+  router.push("?party={turnout.name}&crowd={Random.below(1_000_000)}")
+}
+
 pub fn mark_solved() {
-  here = @city
-  @progress.change(it => if not it.solved.has(here) { it.solved.push(here) })
+  :city(city) = @here else return
+  @progress.change(it => if not it.solved.has(city) { it.solved.push(city) })
 }

@@ -1,5 +1,5 @@
 import test_tabs { css, open_tab, wait }
-import ./page_helpers { is_at, play_moves, press_moves, status }
+import ./page_helpers { is_at, play_moves, press_moves, status, win_by_hints }
 import ./words
 
 with test_tabs
@@ -15,6 +15,8 @@ test "the whole tour can be won, one city after another" {
     if stop.next() is some(next) { tab.click("On to {next.title}") }
   }
 
+  tab.click("To the after-party")
+  expect tab.texts(css(".brief h2")) == ["After-party"]
   tab.click("Cities")
   expect tab.is_visible("12 of 12 cities solved")
 }
@@ -54,8 +56,10 @@ test "the keys don't play while the clock is open" {
   expect tab.texts(css(".current b")) == ["8"] and tab.count(css("dialog")) == 0
 }
 
-test "an unknown city and damaged progress lead to the start of the tour" {
-  tab = open_tab("/?city=atlantis")
+test "a mistyped address and damaged progress lead to the start of the tour" {
+  tab = open_tab(
+    each("/?city=atlantis", "/?party=busy", "/?party=busy&crowd=-1", "/?party=x&crowd=1")
+  )
   tab.store(:local, "progress", "nonsense")
   tab.reload()
   expect tab.texts(css(".brief h2")) == ["Auckland"]
@@ -69,4 +73,19 @@ test "wins in two tabs are both kept" {
   play_moves(one, ".")
   other.click("Cities")
   expect other.texts(css(".solved span")) == ["Auckland", "Sydney"]
+}
+
+test "an after-party can be shared by its address, and winning it solves no city" {
+  tab = open_tab("/")
+  tab.click("Cities")
+  tab.click("Busy")
+  hats = tab.texts(css(".hat-number"))
+  expect hats.size == 22 and tab.count(css(".stone")) == 48
+  expect open_tab(tab.address(), browser: "phone").texts(css(".hat-number")) == hats
+
+  win_by_hints(tab)
+  tab.click("Another crowd")
+  expect tab.texts(css(".hat-number")) != hats and tab.texts(css(".count")) == ["10"]
+  tab.click("Cities")
+  expect tab.is_visible("0 of 12 cities solved")
 }
