@@ -36,6 +36,7 @@ main {
 .goal b { color: var(--rose) }
 .stage { grid-area: stage; min-height: 0 }
 .desk { grid-area: desk; display: grid; gap: 12px; align-content: start; align-items: center }
+.key-note { margin: 0; color: var(--dim); font-size: 0.8rem; text-align: center }
 
 @media (width < 900px) {
   .night { grid-template-rows: 140px 1fr; height: auto; min-height: 100dvh }
@@ -50,7 +51,7 @@ main {
   .goal { max-width: calc(50vw - 60px); font-size: 0.8rem; line-height: 1.3 }
   nav { gap: 0 }
   nav button { width: 36px; padding: 0 }
-  nav span { display: none }
+  nav span, .key-note { display: none }
   .brief { grid-template-columns: auto 1fr; align-items: baseline; gap: 4px 10px; padding: 0 4px }
   .brief h2 { order: -1; font-size: 1.4rem }
   .place { font-size: 0.65rem }

@@ -5,6 +5,7 @@ import ./clock { TourClock }
 import ./controls
 import ./countdown { Countdown }
 import ./forecast { Forecast }
+import ./help { Help }
 import ./keys
 import ./play
 import ./report
@@ -28,6 +29,7 @@ view Page() {
           <controls.Pad/>
         }
         <controls.Tools/>
+        <p class="key-note">"Arrow keys step. Space stands still."</p>
       </section>
       <Countdown/>
     </main>
@@ -37,6 +39,7 @@ view Page() {
 
 view Masthead() {
   var is_touring = false
+  var is_helping = false
 
   <header>
     <hgroup>
@@ -44,11 +47,15 @@ view Masthead() {
       <p class="goal">"Be right beside " <b>"Robin"</b> " when the count runs out."</p>
     </hgroup>
     <nav>
+      <button class="ghost" aria-label="How to play" on.click={@is_helping = true}>
+        <Icon name={icons.circle_question_mark}/><span>"How to play"</span>
+      </button>
       <button class="ghost" aria-label="Cities" on.click={@is_touring = true}>
         <Icon name={icons.globe}/><span>"Cities"</span>
       </button>
     </nav>
   </header>
+  if @is_helping { <Help on.close={@is_helping = false}/> }
   if @is_touring { <TourClock on.close={@is_touring = false}/> }
 }
 
