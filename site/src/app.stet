@@ -10,6 +10,7 @@ import ./keys
 import ./play
 import ./report
 import ./sky { Confetti, Sky }
+import ./sound
 import ./targets { Targets }
 import ./tour
 import ./venue
@@ -52,6 +53,13 @@ view Masthead() {
       </button>
       <button class="ghost" aria-label="Cities" on.click={@is_touring = true}>
         <Icon name={icons.globe}/><span>"Cities"</span>
+      </button>
+      <button
+        class="ghost icon"
+        aria-label={if sound.is_on { "Mute" } else { "Unmute" }}
+        on.click={sound.toggle()}
+      >
+        <Icon name={if sound.is_on { icons.volume_2 } else { icons.volume_x }}/>
       </button>
     </nav>
   </header>

@@ -123,3 +123,11 @@ test "the dial holds a number while its revelers move, and only a win brings fir
   play_moves(tab, ".")
   expect tab.count(css(".firework")) > 0
 }
+
+test "muting outlasts a reload" {
+  tab = open_tab("/")
+  tab.click("Mute")
+  tab.reload()
+  tab.click("Unmute")
+  expect tab.is_visible("Mute")
+}

@@ -3,6 +3,7 @@ import extra/undo
 import ./game { Game, Move, first_count }
 import ./hints { Hint }
 import ./scene { Scene }
+import ./sound
 import ./venue
 
 const scene_time = 260ms
@@ -45,6 +46,12 @@ task follow_venue {
   @game = Game(venue.puzzle.crowd)
 }
 
+task play_ending {
+  restart on @shown_ending
+
+  if @shown_ending is some(ending) { await sound.play_tune(ending) }
+}
+
 pub fn aim(move: Move?) { @aimed_move = move }
 
 pub fn peek(count: Int?) { @peeked_count = count }
@@ -57,6 +64,7 @@ pub fn make_move(move: Move) {
   }
 
   clear_turn()
+  sound.call(@game.count())
   show_turn(scene.turn(@game, move))
   @history.record(replace(edit @game, next))
   if @is_won { venue.mark_solved() }
