@@ -30,6 +30,12 @@ body { margin: 0; background: var(--night); color: var(--cream) }
 .hat-9 { --hat: #8fa6ff }
 .hat-10 { --hat: #cdf05a }
 
-dialog { border: 1px solid var(--edge); background: var(--panel); color: var(--cream) }
+dialog {
+  --border: var(--edge);
+  --muted-foreground: var(--dim);
+  border: 1px solid var(--edge);
+  background: var(--panel);
+  color: var(--cream);
+}
 dialog header { display: flex; align-items: start; justify-content: space-between }
 dialog h2 { margin: 0; font: 700 1.7rem/1.2 var(--font-heading) }

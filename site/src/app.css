@@ -18,6 +18,7 @@ header {
 h1 { margin: 0; color: var(--gold); font-size: clamp(1.15rem, 2.7vw, 2.4rem); font-style: italic }
 .goal { margin: 2px 0 0; color: var(--cream); font-size: 1rem }
 nav { display: flex; gap: 2px }
+nav button { color: var(--cream) }
 
 main {
   display: grid;

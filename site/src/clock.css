@@ -33,7 +33,8 @@
 
 .parties { display: flex; flex-wrap: wrap; align-items: center; gap: 6px; padding-top: 14px; border-top: 1px solid var(--edge) }
 .parties p { display: grid; flex: 1 0 160px; margin: 0 }
-.parties button { flex: 1 }
+.parties button { flex: 1; background: var(--edge) }
+.parties button:hover { background: var(--gold); color: var(--night) }
 
 @media (width < 520px) {
   .parties p { flex-basis: 100% }

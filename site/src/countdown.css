@@ -23,6 +23,7 @@ button {
 }
 b { width: 1.7rem; font-size: 1.25rem; text-align: center }
 .current { border-color: var(--gold); background: #3a3356; color: var(--gold) }
+.peeked { background: var(--edge) }
 .past { background: none; color: var(--dim) }
 
 .hats { display: flex; gap: 3px }

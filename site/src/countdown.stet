@@ -33,6 +33,7 @@ view ComingCount(count: Int) {
   <button
     class="plain"
     class.current={count == play.game.count()}
+    class.peeked={play.peeked_count == count}
     aria-label={words.coming_surge(play.game.crowd, count)}
     on.click={play.peek(count)}
     on.pointermove={play.peek(count)}

@@ -17,7 +17,7 @@ pub var was_blocked = false
 pub var aimed_move: Move? = none
 
 // A later count whose revelers are lit up in place of the coming one's.
-var peeked_count: Int? = none
+pub var peeked_count: Int? = none
 
 pub var hint: Hint? = none
 

@@ -25,9 +25,10 @@
   animation: burst 1.9s ease-out infinite;
 }
 
-.confetti { position: fixed; inset: 0; overflow: hidden; pointer-events: none }
-.confetti i { position: absolute; top: -20px; width: 8px; height: 13px; background: var(--hat); animation: fall linear }
+.confetti { position: fixed; inset: 0; overflow: hidden; pointer-events: none; animation: appear 600ms }
+.confetti i { position: absolute; top: -20px; width: 8px; height: 13px; background: var(--hat); animation: fall linear infinite }
 
+@keyframes appear { from { opacity: 0 } }
 @keyframes call { from { scale: 1.5; opacity: 0 } }
 @keyframes burst {
   from { scale: 0.05; opacity: 1 }

@@ -62,7 +62,7 @@ view Fireworks() {
       class="hat-{shell % 9 + 2}"
       transform="translate({shell * 110 - 825} {-105 - shell * 37 % 55})"
     >
-      <g class="firework" style.animation-delay="{shell * 530 % 1700}ms">
+      <g class="firework" style.animation-delay="{-(shell * 530 % 1900)}ms">
         <circle r="56" pathLength="22"/>
         <circle r="38" pathLength="15"/>
         <circle r="20" pathLength="9"/>
@@ -77,8 +77,8 @@ pub view Confetti() {
       <i
         class="hat-{piece % 10 + 1}"
         style.left="{piece * 37 % 100}%"
-        style.animation-delay="{piece * 211 % 1500}ms"
-        style.animation-duration="{2400 + piece * 97 % 1600}ms"
+        style.animation-delay="{-(piece * 811 % 6000)}ms"
+        style.animation-duration="{4000 + piece * 97 % 2000}ms"
       ></i>
     }
   </div>

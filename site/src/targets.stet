@@ -18,6 +18,7 @@ pub view Targets() {
 view Target(move: Move, spot: Spot) {
   <g
     class="target"
+    role="presentation"
     class.hinted={play.hint == :make(move)}
     data-move={move.word()}
     transform="translate({spot.x * spot_size} {spot.y * spot_size})"

@@ -48,7 +48,7 @@ pub table advice_in(city: City) -> Str {
   :dubai         => "Rows surge first, and then columns. One count can shove you round a corner."
   :cairo         => "A push stops at a gap. Fill the gap yourself, and it passes through you."
   :paris         => "Robin is about to be swept out of the square, unless you get in somebody’s way."
-  :london        => "Every number is a multiple of one. The ones never stop, even on the last count."
+  :london        => "Every number is a multiple of one, so the ones go on every count, even the last."
   :rio           => "There’s no walking through this carnival. Hop from one conga line to the next."
   :new_york      => "It’s the tightest crowd of the night. Look down the countdown before you commit."
   :san_francisco => "This is the last midnight of the tour, and it takes every trick you know."

@@ -7,6 +7,9 @@ with test_tabs
 test "the whole tour can be won, one city after another" {
   set_time_limit(120s)
   tab = open_tab("/")
+
+  // Sound would move this long test from the simulated browser to Chromium, which is slower.
+  tab.click("Mute")
   for stop in City.all {
     expect tab.texts(css(".brief h2")) == [stop.title]
     for move in tour.puzzle_in(stop).solution { tab.click(words.move_name(move)) }
