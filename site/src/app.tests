@@ -131,3 +131,24 @@ test "muting outlasts a reload" {
   tab.click("Unmute")
   expect tab.is_visible("Mute")
 }
+
+test "a key that's held down makes just one move" {
+  tab = open_tab("/")
+  tab.key_down("space")
+  for _ in 0..3 { tab.key_repeat("space") }
+  tab.key_up("space")
+  expect tab.texts(css(".current b")) == ["9"]
+}
+
+test "Space stands still, and doesn't also press the button that was last clicked" {
+  tab = open_tab("/")
+  tab.click("Step right")
+  play_moves(tab, ".")
+  expect tab.texts(css(".past small")) == ["Step right", "Stand still"]
+}
+
+test "random clicks never break the page" {
+  set_time_limit(120s)
+  tab = open_tab(each("/", "/?party=lively&crowd=7"))
+  tab.run_random_steps(60)
+}

@@ -19,7 +19,12 @@ pub type Crowd { pub readonly plaza: Plaza, pub readonly guests: List<Guest> }
 
 pub fn Crowd.new(plaza: Plaza) -> Crowd { Crowd { plaza, guests: [] } }
 
-pub fn Crowd.at(self, spot: Spot) -> Guest? { @guests.first_where(guest => guest.spot == spot) }
+pub fn Crowd.at(self, spot: Spot) -> Guest? {
+  claim every guest in @guests { (result == guest) == (guest.spot == spot) }
+  claim if result is some(guest) { @guests.has(guest) }
+
+  @guests.first_where(guest => guest.spot == spot)
+}
 
 pub fn Crowd.is_free(self, spot: Spot) -> Bool { @plaza.has(spot) and @at(spot) is none }
 
@@ -50,6 +55,15 @@ pub fn Crowd.add(edit self, role: Role, spot: Spot) -> Bool {
 // The crowd after the player's own step. The player can't push, so it's none unless the way is
 // free.
 pub fn Crowd.after_step(self, direction: Direction) -> Crowd? {
+  // Nobody else moves, and nobody is lost.
+  claim if result is some(after) {
+    after.guests.size == @guests.size and every i, guest in @guests {
+      after.guests[i] == guest
+        or (guest.role == :player
+          and after.guests[i] == Guest { ..guest, spot: guest.spot.next(direction) })
+    }
+  }
+
   index = try @guests.find_where(guest => guest.role == :player)
   target = @guests[index].spot.next(direction)
   if not @is_free(target) { return none }

@@ -7,7 +7,7 @@ figcaption b { color: var(--gold) }
 .keys {
   display: flex;
   flex-wrap: wrap;
-  gap: 0 28px;
+  gap: 0 18px;
   margin: 16px 0 0;
   padding-top: 10px;
   border-top: 1px solid var(--edge);

@@ -1,5 +1,5 @@
-// What the brief says of a surge, in terms of hats and spots. None of it uses the functions with
-// which surge.stet decides who moves.
+// What the brief says of a surge, in terms of hats and spots. The public lemmas only ask where
+// each guest lands, and not how surge.stet decides that.
 import ./crowd { Crowd, Guest }
 import ./grid { Direction, Spot }
 import ./surge { Beat, is_opposed, is_pushed, landing }
