@@ -22,11 +22,15 @@ pub fn Party.puzzle(self) -> Puzzle {
   var rng = random.new(@number)
   loop {
     start = Game(gather(@turnout, edit rng))
+    solution = solver.solve_unless(start, is_hopeless) else continue
     if is_won_by_beeline(start) { continue }
-    solution = solver.solve(start) else continue
     if Puzzle.checked(start.crowd, solution) is some(puzzle) { return puzzle }
   }
 }
+
+// Friends this far apart seldom meet, and making sure of that would freeze the page for seconds.
+// It's quicker to try another crowd.
+fn is_hopeless(game: Game) -> Bool { separation(game) > game.count() + 2 }
 
 fn gather(turnout: Turnout, edit rng: Rng) -> Crowd {
   plaza = Plaza { width: turnout.width, height: turnout.height }
