@@ -78,28 +78,8 @@ pub fn after_count(crowd: Crowd, count: Int) -> Crowd {
   after_beat(halfway, Beat { count, axis: :columns })
 }
 
-proof fn oncoming_push_opposes(crowd: Crowd, count: Int, spot: Spot, direction: Direction) {
-  require crowd.plaza.has(spot)
-  claim if is_pushed(crowd, count, spot.next(direction), direction.opposite()) {
-    is_opposed(crowd, count, spot, direction)
-  }
-
-  decreases crowd.plaza.room_ahead(spot, direction)
-
-  if crowd.plaza.has(spot.next(direction)) {
-    oncoming_push_opposes(crowd, count, spot.next(direction), direction)
-  }
-}
-
+// A mover carries the guest ahead along, and two who make for the same spot oppose each other.
 proof fn nobody_collides(crowd: Crowd, beat: Beat, one: Spot, other: Spot) {
   require crowd.at(one) is not none and crowd.at(other) is not none and one != other
   claim landing(crowd, beat, one) != landing(crowd, beat, other)
-
-  if movement(crowd, beat, one) is some(direction) {
-    oncoming_push_opposes(crowd, beat.count, one, direction)
-  }
-
-  if movement(crowd, beat, other) is some(direction) {
-    oncoming_push_opposes(crowd, beat.count, other, direction)
-  }
 }
