@@ -61,3 +61,9 @@ test "the largest crowd fits a phone, and can be played by touch" {
   tab.tap(css(".target[data-move=right]"))
   expect tab.texts(css(".current b")) == ["9"]
 }
+
+test "the forecast shows where the friend will be shoved" {
+  tab = open_tab("/?city=new_york")
+  play_moves(tab, ".")
+  expect tab.attribute(css(".for-friend polyline"), "points") == "800,300 800,400"
+}

@@ -92,3 +92,9 @@ test "an after-party can be shared by its address, and winning it solves no city
   tab.click("Cities")
   expect tab.is_visible("0 of 12 cities solved")
 }
+
+test "the clock's hour hand points at the city that's being played" {
+  tab = open_tab("/?city=tokyo")
+  tab.click("Cities")
+  expect tab.attribute(css(".hand.short"), "transform") == "rotate(90)"
+}
