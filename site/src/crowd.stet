@@ -33,6 +33,8 @@ pub fn Crowd.spot_of(self, role: Role) -> Spot? {
   @guests.first_where(guest => guest.role == role)?.spot
 }
 
+pub fn Crowd.head_count(self, role: Role) -> Int { @guests.count(guest => guest.role == role) }
+
 // The hat numbers in this crowd that step on a count, from the lowest up.
 pub fn Crowd.hats_called(self, count: Int) -> List<Hat> {
   var hats = List<Hat>()

@@ -18,3 +18,19 @@ test "a crowd that brings the friends together by itself is refused" {
 test "the friends have to start on opposite sides" {
   expect not is_accepted(each(". P . F", "P . F ."), ">.........")
 }
+
+test "a crowd with a second player or a second friend is refused" {
+  expect is_accepted("P . . F / . . . .", ">>........")
+  sketch = each("P . . F / P . . F", "P . . F / P . . .", "P . . F / . . . F", "P . . F / . F . .")
+  expect Game(crowd_of(sketch)).is_won_by(moves_of(">>........"))
+  expect not is_accepted(sketch, ">>........")
+}
+
+test "a crowd with no player or no friend is refused" {
+  expect not is_accepted(each("P . . .", ". . . F"), ">>........")
+}
+
+test "standing still is ten moves, so it can win a game" {
+  expect standing_still == moves_of("..........")
+  expect Game(crowd_of("P F")).is_won_by(standing_still)
+}
