@@ -10,6 +10,8 @@ pub table Direction | dx: Int | dy: Int | axis: Axis {
 }
 
 pub fn Direction.opposite(self) -> Direction {
+  claim result.dx == -@dx and result.dy == -@dy
+
   match self {
     :left => :right
     :right => :left
@@ -19,12 +21,23 @@ pub fn Direction.opposite(self) -> Direction {
 }
 
 pub fn Axis.forward(self) -> Direction {
+  claim result.axis == self
+
   if self == :rows { :right } else { :down }
 }
 
 pub data Spot { x: Int, y: Int }
 
 pub fn Spot.next(self, direction: Direction) -> Spot {
+  claim (result.x, result.y) == match direction {
+    :left => (@x - 1, @y)
+    :right => (@x + 1, @y)
+    :up => (@x, @y - 1)
+    :down => (@x, @y + 1)
+  }
+
+  claim (direction.axis == :rows) == (result.y == @y)
+
   Spot { x: @x + direction.dx, y: @y + direction.dy }
 }
 
