@@ -29,7 +29,13 @@ test "opposing pushes cancel, however many push on each side" {
 
 test "pushes cancel over a spot that both want, but not over two" {
   expect on(6, "2> P . F 3<") == "2> P . F 3<"
+  expect on(6, "2v / P / . / F / 3^") == "2v / P / . / F / 3^"
   expect on(6, "2> P . . F 3<") == ". 2> P F 3< ."
+}
+
+test "a push that's spent in a deadlock doesn't contest the gap behind it" {
+  expect on(10, "2> . 2> 2<") == ". 2> 2> 2<"
+  expect on(10, "2v / . / 2v / 2^") == ". / 2v / 2v / 2^"
 }
 
 test "a canceled push goes no further, and doesn't hold back those who walk away" {

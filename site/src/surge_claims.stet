@@ -4,7 +4,7 @@ import ./crowd { Crowd, Guest }
 import ./grid { Direction, Spot }
 import ./surge { Beat, is_opposed, is_pushed, landing }
 
-spec fn is_due(crowd: Crowd, count: Int, spot: Spot, direction: Direction) -> Bool {
+pub spec fn is_due(crowd: Crowd, count: Int, spot: Spot, direction: Direction) -> Bool {
   crowd.at(spot)?.role is some(:reveler(hat, facing)) and count % hat == 0 and facing == direction
 }
 
