@@ -8,6 +8,10 @@ pub data Beat { count: Int, axis: Axis }
 // Whether a push in this direction reaches this spot. It starts at a reveler whose count it is, and
 // passes along an unbroken line of guests until it meets one who pushes back.
 pub fn is_pushed(crowd: Crowd, count: Int, spot: Spot, direction: Direction) -> Bool {
+  claim if result {
+    any guest in crowd.guests { guest.stride(count) == direction }
+  }
+
   claim terminates
   claim never panics except ["deep recursion"]
   decreases max(crowd.plaza.room_ahead(spot, direction.opposite()) + 1, 0)
@@ -59,6 +63,23 @@ pub fn after_beat(crowd: Crowd, beat: Beat) -> Crowd {
       .map(guest => Guest { ..guest, spot: landing(crowd, beat, guest.spot) })
       .filter(guest => crowd.plaza.has(guest.spot))
 
+  // Seen from each guest's side, that's one spot at most, along the beat's axis.
+  claim every after in result.guests {
+    any before in crowd.guests { is_within_a_beat(before, beat.axis, after) }
+  }
+
+  claim every before in crowd.guests {
+    if crowd.plaza.has(before.spot.next(beat.axis.forward()))
+        and crowd.plaza.has(before.spot.next(beat.axis.forward().opposite())) {
+      any after in result.guests { is_within_a_beat(before, beat.axis, after) }
+    }
+  }
+
+  // A beat on which nobody steps changes nothing.
+  claim if every guest in crowd.guests { guest.stride(beat.count)?.axis != beat.axis } {
+    result == crowd
+  }
+
   moved = crowd.guests.map(guest => Guest { ..guest, spot: landing(crowd, beat, guest.spot) })
   prove every one in crowd.guests {
     every other in crowd.guests {
@@ -74,8 +95,40 @@ pub fn after_beat(crowd: Crowd, beat: Beat) -> Crowd {
 }
 
 pub fn after_count(crowd: Crowd, count: Int) -> Crowd {
+  // The rows surge, and then the columns, once each.
+  claim result
+    == after_beat(after_beat(crowd, Beat { count, axis: :rows }), Beat { count, axis: :columns })
+
+  // Nobody appears or changes hats, and only a guest who stood at the edge can be lost.
+  claim result.plaza == crowd.plaza
+  claim every after in result.guests {
+    any before in crowd.guests { is_same_guest_nearby(before, after) }
+  }
+
+  claim every before in crowd.guests {
+    if 0 < before.spot.x < crowd.plaza.width - 1 and 0 < before.spot.y < crowd.plaza.height - 1 {
+      any after in result.guests { is_same_guest_nearby(before, after) }
+    }
+  }
+
+  // If the count is nobody's, then nobody moves.
+  claim if every guest in crowd.guests { guest.stride(count) is none } { result == crowd }
+
   halfway = after_beat(crowd, Beat { count, axis: :rows })
   after_beat(halfway, Beat { count, axis: :columns })
+}
+
+spec fn is_within_a_beat(before: Guest, axis: Axis, after: Guest) -> Bool {
+  is_same_guest_nearby(before, after)
+    and if axis == :rows { after.spot.y == before.spot.y } else { after.spot.x == before.spot.x }
+}
+
+// A count moves a guest at most one spot along their row, and one along their column.
+spec fn is_same_guest_nearby(before: Guest, after: Guest) -> Bool {
+  after.id == before.id
+    and after.role == before.role
+    and (after.spot.x - before.spot.x).abs() <= 1
+    and (after.spot.y - before.spot.y).abs() <= 1
 }
 
 // A mover carries the guest ahead along, and two who make for the same spot oppose each other.
