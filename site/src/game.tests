@@ -1,4 +1,5 @@
-import ./helpers { crowd_of, moves_of, played, sketch_of }
+import ./helpers { crowd_of, moves_of, played, random_positions, sketch_of }
+import ./plain
 
 test "the player moves before the number is called" {
   expect sketch_of(played("2> . . / . P F", "^").crowd) == ". 2> P / . . F"
@@ -33,4 +34,17 @@ test "a plan with a blocked step wins nothing" {
   game = Game(crowd_of("P . F"))
   expect game.is_won_by(moves_of(">........."))
   expect not game.is_won_by(moves_of(each(">>........", ">", ">..........")))
+}
+
+test "each move from each position of a game does what the plain version says" (seed: u32) {
+  for turn, game in random_positions(seed) {
+    cells = plain.cells_of(game.crowd)
+    ending = plain.ending(cells, 10 - turn)
+    expect game.ending() == ending
+    for move in [Move.stay, :step(:left), :step(:right), :step(:up), :step(:down)] {
+      stepped = if ending is none { plain.after_move(cells, move) } else { none }
+      expect game.after(move).map(next => plain.cells_of(next.crowd))
+        == stepped.map(it => plain.after_count(it, 10 - turn))
+    }
+  }
 }

@@ -1,6 +1,7 @@
-import ./crowd { Crowd }
-import ./game { Game, Move }
-import ./grid { Spot }
+import random { Rng }
+import ./crowd { Crowd, Hat }
+import ./game { Game, Move, all_moves }
+import ./grid { Direction, Plaza, Spot }
 import ./sketch
 
 // In a test, a sketch may be on one line, with " / " between its rows.
@@ -31,4 +32,38 @@ pub fn moves_of(text: Str) -> List<Move> {
 
 pub fn played(crowd: Str, moves: Str) -> Game {
   Game(crowd_of(crowd)).after_all(moves_of(moves)) else panic("a move can't be made")
+}
+
+// A small square, anywhere from empty to full, with the two friends anywhere in it. Low hats are
+// the commonest, so that pushes often meet.
+pub fn random_crowd(edit rng: Rng) -> Crowd {
+  plaza = Plaza { width: u8(rng.between(2, 7)), height: u8(rng.between(1, 6)) }
+  var spots = List.filled_by(Int(plaza.width) * plaza.height, at => Spot {
+    x: at % plaza.width,
+    y: at / plaza.width,
+  })
+
+  rng.shuffle(edit spots)
+  var crowd = Crowd(plaza)
+  _ = crowd.add(:player, spots[0])
+  _ = crowd.add(:friend, spots[1])
+  for spot in spots[2..rng.between(2, spots.size)] {
+    hat: Hat = rng.between(1, rng.between(2, 10))
+    _ = crowd.add(:reveler(hat, Direction.all[rng.below(4)]), spot)
+  }
+
+  crowd
+}
+
+// Every position of a game that's played at random in a random crowd, from its start to its end.
+pub fn random_positions(seed: u32) -> List<Game> {
+  var rng = random.new(seed)
+  var game = Game(random_crowd(edit rng))
+  var positions: List<Game> = [game]
+  while rng.choice(all_moves.filter_map(move => game.after(move))) is some(next) {
+    game = next
+    positions.push(game)
+  }
+
+  positions
 }

@@ -1,6 +1,8 @@
+import random
 import ./crowd { Role }
 import ./grid { Plaza }
-import ./helpers { crowd_of, sketch_of }
+import ./helpers { crowd_of, random_crowd, sketch_of }
+import ./plain
 
 fn on(count: Int, sketch: Str) -> Text { sketch_of(after_count(crowd_of(sketch), count)) }
 
@@ -51,54 +53,32 @@ test "rows go before columns, so revelers whose paths cross both get their step"
 
 test "whoever goes over the edge has left" { expect on(10, "5< 2> P F") == ". . 2> P" }
 
-// A second version of the rule, for one row. It follows each push forward, where the real one asks
-// about each guest in turn.
-fn plain_surge(row: [Role?], count: Int) -> List<Role?> {
-  pushes = row.map(cell => {
-    if cell is some(:reveler(hat, facing)) and count % hat == 0 { facing.dx } else { 0 }
-  })
-
-  var shifts = List.filled(row.size, 0)
-  for from, push in pushes {
-    if push == 0 or is_canceled(row, pushes, from) { continue }
-    var at = from
-    while 0 <= at < row.size and row[at] is not none {
-      shifts[at] = push
-      at += push
-    }
+test "every row and every column of six spots moves as the plain version says" {
+  forward = each(Direction.right, Direction.down)
+  back = forward.opposite()
+  kinds: List<Role?> = [none, :reveler(2, forward), :reveler(3, back), :reveler(5, back)]
+  plaza = if forward == :right {
+    Plaza { width: 6, height: 1 }
+  } else {
+    Plaza { width: 1, height: 6 }
   }
 
-  var after: List<Role?> = List.filled(row.size, none)
-  for at, cell in row {
-    if cell is not none and 0 <= at + shifts[at] < row.size { after[at + shifts[at]] = cell }
-  }
-
-  after
-}
-
-// Looks ahead for a push coming back: any in this line, or the nearest one past a single gap.
-fn is_canceled(row: [Role?], pushes: [Int], from: Int) -> Bool {
-  var gaps = 0, at = from + pushes[from]
-  while 0 <= at < row.size and gaps < 2 {
-    if row[at] is none { gaps += 1 }
-    if pushes[at] == -pushes[from] { return true }
-    if pushes[at] == pushes[from] and gaps == 1 { return false }
-    at += pushes[from]
-  }
-
-  false
-}
-
-test "every line of six spots moves as the plain version says" {
-  kinds: List<Role?> = [none, :reveler(2, :right), :reveler(3, :left), :reveler(5, :left)]
+  spots = List.filled_by(6, at => Spot { x: at * forward.dx, y: at * forward.dy })
   for code in 0..4096 {
-    row = List.filled_by(6, x => kinds[(code >> (2 * x)) & 3])
-    var crowd = Crowd(Plaza { width: 6, height: 1 })
-    for x, cell in row {
-      if cell is some(role) { _ = crowd.add(role, Spot { x, y: 0 }) }
+    var crowd = Crowd(plaza)
+    for at, spot in spots {
+      if kinds[(code >> (2 * at)) & 3] is some(role) { _ = crowd.add(role, spot) }
     }
 
-    after = after_count(crowd, 6)
-    expect List.filled_by(6, x => after.at(Spot { x, y: 0 })?.role) == plain_surge(row, 6)
+    expect plain.cells_of(after_count(crowd, 6)) == plain.after_count(plain.cells_of(crowd), 6)
+  }
+}
+
+test "a whole square moves as the plain version says, on every count" (seed: u32) {
+  var rng = random.new(seed)
+  crowd = random_crowd(edit rng)
+  for count in 1..=10 {
+    expect plain.cells_of(after_count(crowd, count))
+      == plain.after_count(plain.cells_of(crowd), count)
   }
 }
