@@ -1,4 +1,7 @@
-import ./helpers { crowd_of }
+import ./game { all_moves }
+import ./grid { Plaza }
+import ./helpers { crowd_of, random_positions }
+import ./plain
 import ./tour
 
 fn first_turn(sketch: Str) -> List<Scene> { turn(Game(crowd_of(sketch)), :stay) }
@@ -34,6 +37,61 @@ test "every turn of the tour ends on a picture of the crowd that the rules give"
     game = game.after(move) else panic("the move is blocked")
     expect shown == game.crowd.guests.map(it => (it.id, it.spot))
   }
+}
+
+fn cells_in(scene: Scene, plaza: Plaza) -> plain.Cells {
+  var cells: plain.Cells = List.filled(plaza.height, List<Role?>.filled(plaza.width, none))
+  for figure in scene.figures {
+    if figure.pose != :leaving { cells[figure.spot.y][figure.spot.x] = figure.role }
+  }
+
+  cells
+}
+
+fn without_repeats<T: Equal + Copy>(items: [T]) -> List<T> {
+  var kept = List<T>()
+  for item in items {
+    if kept.last() != item { kept.push(item) }
+  }
+
+  kept
+}
+
+test "winning or losing, a turn shows the step, then the rows, then the columns" (seed: u32) {
+  for game in random_positions(seed).filter(it => it.ending() is none) {
+    for move in all_moves {
+      scenes = turn(game, move)
+      stepped = plain.after_move(plain.cells_of(game.crowd), move) else {
+        expect scenes.is_empty()
+        continue
+      }
+
+      stages = [
+        stepped,
+        plain.after_rows(stepped, game.count()),
+        plain.after_count(stepped, game.count()),
+      ]
+      expect without_repeats(scenes.map(it => cells_in(it, game.crowd.plaza)))
+        == without_repeats(stages)
+      expect scenes.all(it => it.count == game.count())
+
+      // A friend's route has each spot that they stand on, and then one outside if they're lost.
+      for role in [Role.player, :friend] {
+        inside = without_repeats(stages.filter_map(cells => plain.find(cells, role)))
+        spots = route(scenes, role)
+        expect spots[..inside.size].map(spot => (spot.x, spot.y)) == inside
+        expect spots[inside.size..].map(spot => game.crowd.plaza.has(spot))
+          == if plain.find(stages[2], role) is none { [false] } else { [] }
+      }
+    }
+  }
+}
+
+test "a friend who goes over the edge on the rows is gone before the columns surge" {
+  scenes = first_turn("P 2> F / 5v . . / . . .")
+  expect scenes[1].figures.filter(it => it.pose == :leaving).map(it => it.role) == [:friend]
+  expect scenes[2].figures.all(it => it.role != :friend)
+  expect route(scenes, :friend).map(spot => (spot.x, spot.y)) == [(2, 0), (3, 0)]
 }
 
 test "a route turns corners, and may end outside the plaza" {
