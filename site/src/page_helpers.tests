@@ -1,4 +1,5 @@
 import test_tabs { BrowserTab, css, wait }
+import ./crowd { Crowd }
 
 // Plays moves such as ">>.^" on the keyboard, without waiting for the crowd.
 pub fn press_moves(tab: BrowserTab, moves: Str) {
@@ -23,6 +24,21 @@ pub fn status(tab: BrowserTab) -> Text { tab.texts(css(".news")).join("") }
 // Columns and rows count from 1. board.tests checks that guests are drawn where they're described.
 pub fn is_at(tab: BrowserTab, who: Str, column: Int, row: Int) -> Bool {
   tab.count(css(".stage [aria-label='{who}, column {column}, row {row}']")) == 1
+}
+
+// Whether the board has this crowd's stones and guests, and nobody else.
+pub fn shows_crowd(tab: BrowserTab, crowd: Crowd) -> Bool {
+  tab.count(css(".stage .stone")) == Int(crowd.plaza.width) * crowd.plaza.height
+    and tab.count(css(".stage .person")) == crowd.guests.size
+    and crowd.guests.all(guest => {
+      who = match guest.role {
+        :player => "You"
+        :friend => "Robin"
+        :reveler(hat, facing) => "Hat {hat} facing {facing.name}"
+      }
+
+      is_at(tab, who, guest.spot.x + 1, guest.spot.y + 1)
+    })
 }
 
 // Each hint begins with the name of the button to press.

@@ -1,4 +1,5 @@
 // The after-parties, whose crowds are made from a number so that a link can share one.
+// Almost any change here would give those links other crowds, which party.tests would notice.
 import random { Rng }
 import ./crowd { Crowd, Hat }
 import ./game { Game, all_moves, first_count }
