@@ -1,5 +1,12 @@
-import test_tabs { BrowserTab, css, wait }
+import test_tabs { BrowserTab, css, open_tab, wait }
 import ./crowd { Crowd }
+
+// Sound would move a test from the simulated browser to Chromium, which is slower.
+pub fn open_quiet_tab(address: Str) -> BrowserTab {
+  tab = open_tab(address)
+  tab.click("Mute")
+  tab
+}
 
 // Plays moves such as ">>.^" on the keyboard, without waiting for the crowd.
 pub fn press_moves(tab: BrowserTab, moves: Str) {

@@ -1,15 +1,12 @@
 import test_tabs { css, open_tab, wait }
-import ./page_helpers { is_at, play_moves, press_moves, status, win_by_hints }
+import ./page_helpers { is_at, open_quiet_tab, play_moves, press_moves, status, win_by_hints }
 import ./words
 
 with test_tabs
 
 test "the whole tour can be won, one city after another" {
   set_time_limit(120s)
-  tab = open_tab("/")
-
-  // Sound would move this long test from the simulated browser to Chromium, which is slower.
-  tab.click("Mute")
+  tab = open_quiet_tab("/")
   for stop in City.all {
     expect tab.texts(css(".brief h2")) == [stop.title]
     for move in tour.puzzle_in(stop).solution { tab.click(words.move_name(move)) }
