@@ -38,6 +38,9 @@ pub live is_celebrating = @is_won and @is_settled
 pub live can_undo = @history.can_undo()
 pub live can_redo = @history.can_redo()
 
+// Whatever is pressed, the game is one that these moves really lead to from the checked crowd.
+tested claim Game(venue.puzzle.crowd).after_all(@game.moves) == @game
+
 task follow_venue {
   restart on venue.puzzle
 

@@ -19,6 +19,10 @@ test "the whole tour can be won, one city after another" {
   expect tab.texts(css(".brief h2")) == ["After-party"]
   tab.click("Cities")
   expect tab.is_visible("12 of 12 cities solved")
+
+  // With nothing left to solve, the tour starts over.
+  tab.visit("/")
+  expect tab.texts(css(".brief h2")) == ["Auckland"]
 }
 
 test "a win counts once and outlasts a reload, and a loss doesn't count" {
@@ -32,6 +36,22 @@ test "a win counts once and outlasts a reload, and a loss doesn't count" {
   tab.click("Cities")
   expect tab.is_visible("1 of 12 cities solved")
   expect tab.texts(css(".solved span")) == ["Auckland"]
+}
+
+test "being swept away solves no city" {
+  (city, moves) = each(("new_york", ".."), ("paris", "..."))
+  tab = open_quiet_tab("/?city={city}")
+  play_moves(tab, moves)
+  expect tab.is_visible("Swept away!")
+  tab.click("Cities")
+  expect tab.is_visible("0 of 12 cities solved")
+}
+
+test "progress that was saved earlier is read, and the tour goes on from its first gap" {
+  tab = open_tab("/")
+  tab.store(:local, "progress", `{"solved":["auckland","sydney","shanghai"]}`)
+  tab.reload()
+  expect tab.texts(css(".brief h2")) == ["Tokyo"]
 }
 
 test "changing city in the middle of a surge starts afresh, and so does going Back" {
