@@ -1,6 +1,6 @@
 import test_tabs { css, open_tab, wait }
 import ./helpers { crowd_of, moves_of }
-import ./page_helpers { play_moves, status, win_by_hints }
+import ./page_helpers { open_quiet_tab, play_moves, status, win_by_hints }
 
 test "a hint goes back no further than it has to" {
   puzzle = Puzzle.checked(crowd_of("P . . . F"), moves_of(">>>.......")) else panic("no puzzle")
@@ -31,4 +31,20 @@ test "after a loss, the hint offers the way back" with test_tabs {
   expect status(tab) == "There’s no way to Robin from here. Rewind to 1"
   tab.click("Rewind to 1")
   expect tab.texts(css(".count")) == ["1"]
+}
+
+test "after Robin is swept out, the way back leads to a win" with test_tabs {
+  tab = open_quiet_tab("/?city=paris")
+  play_moves(tab, "...")
+  tab.click("Hint")
+  tab.click("Rewind to 10")
+  win_by_hints(tab)
+  expect tab.is_visible("Happy New Year!")
+}
+
+test "a winner who asks for a hint isn't sent back" with test_tabs {
+  tab = open_quiet_tab("/")
+  play_moves(tab, ">>v.......")
+  tab.press("h")
+  expect status(tab) == "You and Robin are side by side as the clock strikes."
 }
