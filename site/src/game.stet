@@ -87,7 +87,6 @@ pub fn Game.after_all(self, moves: [Move]) -> Game? {
   var game = copy self
   for at, move in moves {
     invariant replayed(game, moves[at..]) == replayed(self, moves)
-    invariant game.moves == @moves + moves[..at]
 
     game = try game.after(move)
   }

@@ -19,6 +19,7 @@ pub fn hint_after(puzzle: Puzzle, moves: [Move]) -> Hint {
 
   start = Game(puzzle.crowd)
   for kept in reverse 0..=moves.size {
+    // Every later position has been tried, and is lost.
     invariant every later in kept + 1..=moves.size { not is_still_open(puzzle, moves[..later]) }
 
     game = start.after_all(moves[..kept]) else panic("these moves can't be made")

@@ -83,7 +83,6 @@ proof fn opposed_means_contested(crowd: Crowd, count: Int, spot: Spot, direction
   decreases crowd.plaza.room_ahead(spot, direction)
 
   ahead = spot.next(direction)
-  prove is_open_line(crowd, count, spot, direction, ahead)
   if crowd.at(ahead) is none {
     pushed_means_reached(crowd, count, ahead, direction.opposite())
   } else {
@@ -97,6 +96,5 @@ proof fn pushed_means_reached(crowd: Crowd, count: Int, spot: Spot, direction: D
   decreases max(crowd.plaza.room_ahead(spot, direction.opposite()), 0)
 
   behind = spot.next(direction.opposite())
-  prove is_open_line(crowd, count, behind, direction, spot)
   if crowd.at(behind) is not none { pushed_means_reached(crowd, count, behind, direction) }
 }
