@@ -1,5 +1,5 @@
 import test_tabs { BrowserTab, css, open_blank_tab, open_tab, wait }
-import ./page_helpers { play_moves }
+import ./page_helpers { open_quiet_tab, play_moves }
 
 with test_tabs
 
@@ -66,4 +66,36 @@ test "the forecast shows where the friend will be shoved" {
   tab = open_tab("/?city=new_york")
   play_moves(tab, ".")
   expect tab.attribute(css(".for-friend polyline"), "points") == "800,300 800,400"
+}
+
+test "the forecast puts a cross on the curb where a friend is about to be swept out" {
+  tab = open_quiet_tab("/?city=paris")
+  play_moves(tab, "..")
+  expect tab.attribute(css(".for-friend polyline"), "points") == "700,200 750,200"
+  expect tab.count(css(".for-friend .exit")) == 1 and tab.count(css(".forecast circle")) == 0
+
+  tab.visit("/?city=mumbai")
+  play_moves(tab, ">>")
+  tab.hover("Step left")
+  expect tab.attribute(css(".for-player polyline"), "points") == "100,400 100,450"
+  expect tab.count(css(".for-player .exit")) == 1
+}
+
+test "after a move, the forecast forgets the one that was pointed at" {
+  tab = open_quiet_tab("/")
+  play_moves(tab, ">>")
+  tab.hover("Step up")
+  play_moves(tab, "v.")
+  expect tab.attribute(css(".for-player polyline"), "points") == "300,200 400,200"
+}
+
+test "each target's arrow points away from the player" {
+  tab = open_quiet_tab("/")
+  play_moves(tab, ">..")
+
+  // Unturned, an arrow points right.
+  turns = ["right", "down", "left", "up"].map(
+    move => tab.attribute(css(".target[data-move={move}] path"), "transform") else "none"
+  )
+  expect turns == ["rotate(0)", "rotate(90)", "rotate(180)", "rotate(270)"]
 }

@@ -1,5 +1,5 @@
 import test_tabs { css, open_tab }
-import ./page_helpers { is_at, play_moves }
+import ./page_helpers { is_at, open_quiet_tab, play_moves }
 
 with test_tabs
 
@@ -18,6 +18,14 @@ test "pointing at a later count lights up its revelers for as long as the pointe
   tab.hover("On 4, the twos and fours surge.")
   expect tab.texts(css(".ready .hat-number")).sorted().join("") == "22222244"
   tab.hover("Undo")
+  expect tab.count(css(".ready")) == 0
+}
+
+test "a move puts the light back on the revelers who go next" {
+  tab = open_quiet_tab("/")
+  tab.click("On 4, the twos and fours surge.")
+  expect tab.count(css(".ready")) == 8
+  play_moves(tab, ".")
   expect tab.count(css(".ready")) == 0
 }
 

@@ -24,6 +24,20 @@ test "a hint is marked on the board, and goes when the position changes" with te
   expect tab.count(css(".hinted")) == 0
 }
 
+test "the pad and the board mark the step that a hint names, until the game moves on"
+    with test_tabs {
+  tab = open_quiet_tab("/")
+  play_moves(tab, ">>v")
+  tab.press("z")
+  tab.press("h")
+  expect status(tab) == "Step down. That leads to Robin."
+  expect tab.attribute(css(".target.hinted"), "data-move") == "down"
+  expect tab.attribute(css(".pad .hinted"), "aria-label") == "Step down"
+  tab.press(each("y", "z", "r", "space"))
+  wait(1s)
+  expect tab.count(css(".hinted")) == 0
+}
+
 test "after a loss, the hint offers the way back" with test_tabs {
   tab = open_tab("/")
   play_moves(tab, ">>v......^")

@@ -1,5 +1,5 @@
 import test_tabs { BrowserTab, css, open_tab, wait }
-import ./crowd { Crowd }
+import ./crowd { Crowd, Guest }
 
 // Sound would move a test from the simulated browser to Chromium, which is slower.
 pub fn open_quiet_tab(address: Str) -> BrowserTab {
@@ -33,19 +33,23 @@ pub fn is_at(tab: BrowserTab, who: Str, column: Int, row: Int) -> Bool {
   tab.count(css(".stage [aria-label='{who}, column {column}, row {row}']")) == 1
 }
 
-// Whether the board has this crowd's stones and guests, and nobody else.
+// Whether the board has this crowd's stones and guests, each with their number or name, and nobody
+// else.
 pub fn shows_crowd(tab: BrowserTab, crowd: Crowd) -> Bool {
   tab.count(css(".stage .stone")) == Int(crowd.plaza.width) * crowd.plaza.height
     and tab.count(css(".stage .person")) == crowd.guests.size
-    and crowd.guests.all(guest => {
-      who = match guest.role {
-        :player => "You"
-        :friend => "Robin"
-        :reveler(hat, facing) => "Hat {hat} facing {facing.name}"
-      }
+    and crowd.guests.all(guest => shows_guest(tab, guest))
+}
 
-      is_at(tab, who, guest.spot.x + 1, guest.spot.y + 1)
-    })
+fn shows_guest(tab: BrowserTab, guest: Guest) -> Bool {
+  (who, written) = match guest.role {
+    :player => ("You", "You")
+    :friend => ("Robin", "Robin")
+    :reveler(hat, facing) => ("Hat {hat} facing {facing.name}", "{hat}")
+  }
+
+  label = "{who}, column {guest.spot.x + 1}, row {guest.spot.y + 1}"
+  tab.texts(css(".stage [aria-label='{label}'] text")) == [written]
 }
 
 // Each hint begins with the name of the button to press.

@@ -19,7 +19,7 @@ test "a party's number decides its crowd" {
   expect first.puzzle() != Party { ..first, number: 2 }.puzzle()
 }
 
-// People have shared these addresses. If one of the next two tests fails, their links would open
+// People have shared these addresses. If one of the next three tests fails, their links would open
 // other crowds, so undo the change, or give the new generator a new kind of address.
 table shared_crowd(turnout: Turnout) -> Str {
   :lively => """
@@ -53,6 +53,17 @@ test "a shared address opens the crowd that it always has" with test_tabs {
     each(("lively", Turnout.lively), ("busy", Turnout.busy), ("packed", Turnout.packed))
   tab = open_tab("/?party={name}&crowd=7")
   expect shows_crowd(tab, crowd_of(shared_crowd(turnout)))
+}
+
+test "so does the address with the largest number" with test_tabs {
+  crowd = """
+    .   8v  .   9>  .   .   7v
+    P   .   4v  .   10< 9<  F
+    .   .   .   7<  .   8v  .
+    .   .   7v  9>  3<  .   .
+    .   .   6>  5>  .   5^  .
+    """
+  expect shows_crowd(open_tab("/?party=lively&crowd=4294967295"), crowd_of(crowd))
 }
 
 // A change in which crowds are passed over shows in only a few numbers, so this takes in many.

@@ -13,3 +13,7 @@ test "as the advice says, Paris sweeps the friend out if the player does nothing
   while game.after(:stay) is some(next) { game = next }
   expect game.ending() == :friend_swept_out
 }
+
+test "no two cities have the same crowd" {
+  expect Set.of(City.all.map(city => puzzle_in(city).crowd.guests)).size == City.all.size
+}

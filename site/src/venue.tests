@@ -1,5 +1,7 @@
 import test_tabs { css, open_tab, wait }
-import ./page_helpers { is_at, open_quiet_tab, play_moves, press_moves, status, win_by_hints }
+import ./page_helpers {
+  is_at, open_quiet_tab, play_moves, press_moves, shows_crowd, status, win_by_hints,
+}
 import ./words
 
 with test_tabs
@@ -106,8 +108,18 @@ test "an after-party can be shared by its address, and winning it solves no city
   win_by_hints(tab)
   tab.click("Another crowd")
   expect tab.texts(css(".hat-number")) != hats and tab.texts(css(".count")) == ["10"]
+  expect tab.count(css(".stone")) == 48
   tab.click("Cities")
   expect tab.is_visible("0 of 12 cities solved")
+}
+
+test "each city on the clock opens that city's crowd" {
+  tab = open_tab("/")
+  for city in City.all {
+    tab.click("Cities")
+    tab.click(city.title)
+    expect shows_crowd(tab, tour.puzzle_in(city).crowd)
+  }
 }
 
 test "the clock's hour hand points at the city that's being played" {
