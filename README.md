@@ -26,29 +26,44 @@ It's written in Stet, whose pages are experimental, and has only been tried in C
 
 - You always move the same friend, and Robin moves only when pushed. You may stand still, and you can't push or walk out of the square. The clock waits for you.
 - A count has two beats: those facing left or right go first, and then those facing up or down. So revelers whose paths cross both get their step.
-- Pushes that meet head on cancel completely, even two against one. So do two that want the same empty spot.
+- Pushes that meet head on cancel completely, even two against one. So do two that want the same empty spot. A canceled push goes no further, so it doesn't contest a gap beyond the reveler who stopped it.
 - The square has no walls, so only an opposing push can stop a reveler. Whoever goes over the edge is gone, and if that's you or Robin, the game is lost.
 - Side by side means sharing an edge, after 1 has been called and its revelers have moved.
+- A puzzle has exactly one player and one friend.
+- An after-party's address always opens the same crowd, even in a later version of the page.
 
 ## What's proved
 
-For every crowd, count and beat:
+On each beat, for every crowd and count:
 
 - Nobody shares a square.
-- A reveler whose hat divides the count steps forward on their beat, unless another such reveler is coming straight at them with at most one empty spot in between.
-- Anybody else moves only when the guest right behind them moves into their spot, and whoever moves pushes the guest ahead.
+- A reveler whose hat divides the count stays put on their beat if their push, passed along an unbroken line, reaches a called reveler who faces them, or a gap that a push from the other side reaches too. Otherwise they step forward. So neither of two pushes into one gap wins.
+- Anybody else moves exactly when the guest right behind them moves into their spot.
 - Nobody advances against a called reveler who faces them along an unbroken line, and no reveler is pushed backward on their own count.
-- Nobody moves more than one spot in a beat, or vanishes except over the edge. Your own step moves nobody else.
-- A game is won exactly when ten moves have been made and the friends share an edge.
+- Nobody moves more than one spot, appears, changes hats, or vanishes except over the edge.
 
-Every crowd is also checked before it's played: the friends start on opposite sides, its solution is replayed and wins, and standing still is replayed and loses. The tour's crowds are checked as the page is built, and an after-party's as it's made. What's proved is that no `Puzzle` can exist without passing that check.
+For every game:
+
+- A turn is your move, then the rows, then the columns, and the turns call each number from ten down to one. A count that's nobody's moves nobody.
+- A move is refused only if the game is over, or it's a step onto a guest or out of the square. Your step takes you one spot that way, and moves nobody else.
+- A game is won exactly when ten moves have been made and the friends share an edge. A loss names a friend who is really gone, or else how many steps short you were.
+- A turn's scenes begin with your move, and end on the very crowd that the game goes on with, whether it wins or loses.
+- The solver finds a win exactly when there is one. A hint's move keeps a win within reach, and a hint to go back names the latest unfinished position that can be won.
+
+Every crowd is checked before it's played: it has one player and one friend, they start on opposite sides, its solution is replayed and wins, and standing still is replayed and loses. The tour's crowds are checked as the page is built, and an after-party's at run time, as it's made. What's proved is that no `Puzzle` can exist without passing that check, and that the check turns no fit crowd away.
+
+The proofs stop at the values that the rules give to the page, and say nothing of what it does with them. They're about calls that return, so they don't rule out a panic or a long wait. They take the square's edges from the code's own `Plaza.has`.
 
 ## What's only tested
 
-- That two pushes into one gap both stop. Every row of six spots, filled with called and uncalled revelers, is compared with a second version of the rule.
-- That a turn is your move, then the rows, then the columns, for each count from ten to one.
-- That the solver and the hints find a win whenever there's one, and that making an after-party comes to an end. A packed one took a tenth of a second typically, and 0.8 seconds at worst, in 60 tries.
-- The page itself: what it draws and says, the forecast, undo, addresses and saved progress. The tests win all twelve cities through its buttons. No test listens to the sound.
+- That the claims say what was meant. plain.tests has a second version of the rules, which shares no code with them. It's compared on every row and column of six spots, filled with called and uncalled revelers, on random squares, and on every move from each position of random games.
+- That the page plays the checked crowd by these rules. After each event in a page test, its game has to be the one that its moves lead to. Long mixes of moves, undo, redo and rewind are compared with a plain timeline.
+- The scene between a turn's first and last, and the forecast's routes, which are compared with the second version on winning and losing moves. Poses and sparks have only examples.
+- That a shared after-party address keeps its crowd. Four are read back from the page, and 101 of each turnout are held to a fingerprint.
+- That making an after-party comes to an end. A packed one took a tenth of a second typically, and 0.8 seconds at worst, in 60 tries. It uses a quicker search than the hints do, which may pass over a crowd that can be won.
+- The page itself: what it draws and says, including each ending's words and each arrow, and its addresses and saved progress. The tests win all twelve cities through its buttons.
+
+No test listens to the sound, or looks at the colors or the skylines.
 
 ## The code
 
@@ -56,7 +71,8 @@ It's all in site/src, where a file's tests and styles are beside it.
 
 | Part | Files |
 |-|-|
-| Rules | grid, crowd, surge, surge_claims, game, puzzle |
+| Rules | grid, crowd, surge, game, puzzle |
+| Claims that have files of their own | surge_claims, stop_claims, winnable |
 | Crowds and their solutions | sketch, tour, tour_crowds, party, solver, hints |
 | What to show | scene, words, skyline |
 | State | play, venue, keys, sound |
