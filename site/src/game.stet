@@ -56,6 +56,11 @@ pub fn Game.ending(self) -> Ending? {
 
 // The crowd after the player's move and before the number is called, or none if it can't be made.
 pub fn Game.crowd_after(self, move: Move) -> Crowd? {
+  // The pad, the targets and the animation rely on this, and don't go through `after`.
+  claim if @ending() is not none { result is none }
+  claim if @ending() is none and move == :stay { result == @crowd }
+  claim if @ending() is none and move is :step(direction) { result == @crowd.after_step(direction) }
+
   if @ending() is not none { return none }
   match move {
     :stay => @crowd
