@@ -1,5 +1,9 @@
-import test_tabs { css, wait }
+import random
+import test_tabs { BrowserTab, css, open_blank_tab, wait }
+import ./game { Game, Move, all_moves }
 import ./page_helpers { open_quiet_tab, play_moves }
+import ./tour { City }
+import ./words
 
 with test_tabs
 
@@ -18,4 +22,84 @@ test "pointing at a blocked step doesn't hide the warning" {
   play_moves(tab, ".")
   tab.hover("Step left")
   expect tab.count(css(".for-player .exit")) == 1
+}
+
+// What marks the end of a friend's route.
+type Mark = nothing | ring(x: Int, y: Int) | cross
+
+fn mark_shown(tab: BrowserTab, role: Role) -> Mark {
+  group = if role == :player { ".for-player" } else { ".for-friend" }
+  if tab.count(css("{group} .exit")) > 0 { return :cross }
+  ring = css("{group} circle")
+  if tab.count(ring) == 0 { return :nothing }
+  x = tab.attribute(ring, "cx")?.to_int() else panic("the ring has no cx")
+  y = tab.attribute(ring, "cy")?.to_int() else panic("the ring has no cy")
+  :ring(x, y)
+}
+
+// What really happens to a friend if this move is made.
+fn mark_due(game: Game, move: Move, role: Role) -> Mark {
+  spot = game.after(move)?.crowd.spot_of(role) else return :cross
+  if game.crowd_after(move)?.spot_of(role) == spot { return :nothing }
+  :ring(spot.x * 100, spot.y * 100)
+}
+
+test "whatever came before, the forecast is true of the move that's aimed at, or of standing still" {
+  set_time_limit(120s)
+  city = each(City.mumbai, City.london, City.rio, City.new_york)
+  tab = open_quiet_tab("/?city={city.name}")
+  var rng = random.new(city.number())
+  start = Game(tour.puzzle_in(city).crowd)
+  var game = copy start
+  var aimed = Move.stay
+  for _ in 0..60 {
+    move = all_moves[rng.below(all_moves.size)]
+    match rng.below(6) {
+      0 => {
+        tab.hover(words.move_name(move))
+        aimed = move
+      }
+      1 => {
+        tab.hover(words.move_name(move))
+        tab.hover("Cities")
+        aimed = :stay
+      }
+      2 => if game.after(move) is some(next) {
+        tab.press(if move is :step(direction) { direction.name } else { "space" })
+        (game, aimed) = (next, :stay)
+      }
+      3 => if game.after(move) is some(next) {
+        tab.click(css(".target[data-move={move.word()}]"))
+        (game, aimed) = (next, :stay)
+      }
+      else => {
+        tab.click(words.move_name(move))
+        if game.after(move) is some(next) { game = next }
+        aimed = move
+      }
+    }
+
+    if game.ending() is not none {
+      tab.press("r")
+      (game, aimed) = (copy start, :stay)
+    }
+
+    wait(1s)
+    coming = if game.after(aimed) is none { Move.stay } else { aimed }
+    for role in [Role.player, :friend] {
+      expect mark_shown(tab, role) == mark_due(game, coming, role)
+    }
+  }
+}
+
+test "a finger that has left the pad aims at nothing" {
+  tab = open_blank_tab()
+  tab.add_touch_screen()
+  tab.visit("/?city=london")
+  tab.tap("Step down")
+  wait(1s)
+  game = Game(tour.puzzle_in(:london).crowd).after(:step(:down)) else panic("the step is blocked")
+  expect mark_shown(tab, :player) == mark_due(game, :stay, :player)
+  tab.hover("Step down")
+  expect mark_shown(tab, :player) == :cross
 }
