@@ -25,9 +25,15 @@ pub view Pad() {
         class.blocked={play.game.crowd_after(move) is none}
         class.hinted={play.hint == :make(move)}
         aria-label={words.move_name(move)}
-        on.click={play.make_move(move)}
+        on.click={
+          play.make_move(move)
+
+          // A mouse or the focus is still on this button afterward, but a finger or a pen has gone.
+          if not (event.touch or event.pen) { play.aim(move) }
+        }
         on.pointermove={play.aim(move)}
-        on.pointerleave={play.aim(none)}
+        on.pointerleave={play.stop_aiming(move)}
+        on.blur={play.stop_aiming(move)}
       >
         <MoveIcon move={move}/>
         if move == :stay { <small>"Stand"</small> }

@@ -6,7 +6,7 @@ import ./play
 import ./scene
 
 pub view Forecast() {
-  live scenes = scene.turn(play.game, play.aimed_move else :stay)
+  live scenes = scene.turn(play.game, play.coming_move)
 
   <g class="forecast" aria-hidden="true">
     <g class="for-player"><Route spots={scene.route(@scenes, Role.player)}/></g>

@@ -14,7 +14,11 @@ pub var game = Game(venue.puzzle.crowd)
 pub var was_blocked = false
 
 // The move that the pointer is over.
-pub var aimed_move: Move? = none
+var aimed_move: Move? = none
+
+// The move to forecast. A blocked step has no forecast of its own, and showing none would look safe.
+pub live coming_move =
+  if @aimed_move is some(move) and @game.crowd_after(move) is not none { move } else { Move.stay }
 
 // A later count whose revelers are lit up in place of the coming one's.
 pub var peeked_count: Int? = none
@@ -55,7 +59,11 @@ task play_ending {
   if @shown_ending is some(ending) { await sound.play_tune(ending) }
 }
 
-pub fn aim(move: Move?) { @aimed_move = move }
+pub fn aim(move: Move) { @aimed_move = move }
+
+pub fn stop_aiming(move: Move) {
+  if @aimed_move == move { @aimed_move = none }
+}
 
 pub fn peek(count: Int?) { @peeked_count = count }
 

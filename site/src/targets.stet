@@ -24,7 +24,7 @@ view Target(move: Move, spot: Spot) {
     transform="translate({spot.x * spot_size} {spot.y * spot_size})"
     on.click={play.make_move(move)}
     on.pointermove={play.aim(move)}
-    on.pointerleave={play.aim(none)}
+    on.pointerleave={play.stop_aiming(move)}
   >
     <rect x="-47" y="-47" width="94" height="94" rx="14"/>
     if move is :step(direction) {
