@@ -24,6 +24,14 @@ test "pointing at a blocked step doesn't hide the warning" {
   expect tab.count(css(".for-player .exit")) == 1
 }
 
+test "a player with only a keyboard can see where a step leads before taking it" {
+  tab = open_quiet_tab("/?city=london")
+  play_moves(tab, "v")
+  tab.focus("Step up")
+  tab.press("tab")
+  expect tab.is_focused("Step down") and tab.count(css(".for-player .exit")) == 1
+}
+
 // What marks the end of a friend's route.
 type Mark = nothing | ring(x: Int, y: Int) | cross
 
