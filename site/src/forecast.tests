@@ -111,3 +111,33 @@ test "a finger that has left the pad aims at nothing" {
   tab.hover("Step down")
   expect mark_shown(tab, :player) == :cross
 }
+
+// All that the board says of what's to come: each friend's mark, and the hats that are lit.
+fn preview(tab: BrowserTab) -> (Mark, Mark, List<Text>) {
+  (mark_shown(tab, :player), mark_shown(tab, :friend), tab.texts(css(".ready .hat-number")))
+}
+
+test "whatever the pointer can preview, so can the keyboard, and it ends when the focus moves on" {
+  (city, moves) = each(("london", "v"), ("mumbai", ">>"), ("new_york", "."))
+  key = each("tab", "shift+tab")
+  tab = open_quiet_tab("/?city={city}")
+  play_moves(tab, moves)
+  at_rest = preview(tab)
+  var seen = List<(Text, (Mark, Mark, List<Text>))>()
+
+  // Each walk starts at one end of the pad, the tools and the countdown.
+  tab.focus(if key == "tab" { "Unmute" } else { css("li:last-child button") })
+  for _ in 0..tab.count(css("main button:enabled")) - 1 {
+    tab.press(key)
+    label = tab.name_of(css(":focus"))
+    if label.starts_with("On ") { tab.press("enter") }
+    seen.push((label, preview(tab)))
+  }
+
+  tab.focus("Cities")
+  expect preview(tab) == at_rest and seen.any(it => it.1 != at_rest)
+  for (label, by_keyboard) in seen {
+    tab.hover(label)
+    expect by_keyboard == preview(tab)
+  }
+}
