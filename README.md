@@ -11,7 +11,7 @@ A tour of twelve cities follows midnight west, and teaches one trick at a time. 
 | Undo, redo or restart | Z, Y or R | Their buttons, or a past number in the countdown |
 | Get a hint | H | Hint |
 
-Space always stands still, so outside a dialog it's Enter that presses a button. Dashed rings show where you and Robin are about to be shoved.
+Space always stands still, so outside a dialog it's Enter that presses a button. Dashed rings show where you and Robin are about to be shoved if you stand still. To see that for a step, point at it, or tab to it on the pad. A blocked step leaves the rings on standing still, and so does a move by an arrow key, Space or the board, until you point or tab again.
 
 It's written in Stet, whose pages are experimental, and has only been tried in Chromium. It needs Node 22.15 or later.
 

@@ -33,6 +33,9 @@ pub view Pad() {
         }
         on.pointermove={play.aim(move)}
         on.pointerleave={play.stop_aiming(move)}
+        // This hears the Tab that brought the focus here. on.focus would also hear a tap, and a
+        // return from another window.
+        on.keyup={if event.key == "Tab" { play.aim(move) }}
         on.blur={play.stop_aiming(move)}
       >
         <MoveIcon move={move}/>

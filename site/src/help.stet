@@ -36,7 +36,8 @@ pub view Help(on.close) {
     </div>
     <p>
       "A dashed ring shows where you or Robin will be shoved if you stand still, or make the move that "
-      "you’re pointing at. Pick a number in the countdown to see who it calls, or to go back to it."
+      "you’re pointing at or have tabbed to. "
+      "Pick a number in the countdown to see who it calls, or to go back to it."
     </p>
     <shortcuts.Sheet class="keys" commands={keys.commands}/>
   </dialog.Dialog>

@@ -13,7 +13,7 @@ pub var game = Game(venue.puzzle.crowd)
 // Whether the last thing that the player tried was a step that can't be taken.
 pub var was_blocked = false
 
-// The move that the pointer is over.
+// The move that the pointer is over, or that the keyboard has tabbed to.
 var aimed_move: Move? = none
 
 // The move to forecast. A blocked step has no forecast of its own, and showing none would look safe.
