@@ -62,3 +62,18 @@ test "a winner who asks for a hint isn't sent back" with test_tabs {
   tab.press("h")
   expect status(tab) == "You and Robin are side by side as the clock strikes."
 }
+
+test "a blocked step is explained while a hint is showing, and the hint stays" with test_tabs {
+  tab = open_quiet_tab("/")
+  tab.press("h")
+  tab.press("left")
+  expect status(tab)
+    == "You can only step onto a free spot. You can’t push. Step right. That leads to Robin."
+}
+
+test "a hint outlasts a key that has nothing to undo or redo" with test_tabs {
+  tab = open_quiet_tab("/")
+  tab.press("h")
+  tab.press(each("z", "y", "r"))
+  expect status(tab) == "Step right. That leads to Robin."
+}
