@@ -1,7 +1,7 @@
 import random
 import test_tabs { css, wait }
 import ./game { all_moves }
-import ./page_helpers { open_quiet_tab, shows_crowd }
+import ./page_helpers { open_quiet_tab, shows_crowd, status }
 import ./tour { City }
 import ./words
 
@@ -14,7 +14,11 @@ test "however moves and undoing are mixed, the page shows the game that's left" 
   // Every position that Undo or Redo can reach, and the index of the one that's being played.
   var timeline: List<Game> = [Game(tour.puzzle_in(city).crowd)]
   var now = 0
+
+  // What the player has done since the position last changed.
+  var has_asked = false, has_bumped = false
   for _ in 0..80 {
+    before = now
     match rng.below(24) {
       0..=2 => {
         tab.press("z")
@@ -32,7 +36,10 @@ test "however moves and undoing are mixed, the page shows the game that's left" 
         now = rng.below(now)
         tab.click("Go back to {10 - now}")
       }
-      8 => tab.press("h")
+      8 => {
+        tab.press("h")
+        (has_asked, has_bumped) = (timeline[now].ending() != :together, false)
+      }
       9 => wait(300ms)
       10 => {
         wait(1s)
@@ -46,9 +53,16 @@ test "however moves and undoing are mixed, the page shows the game that's left" 
           now += 1
           timeline.truncate(now)
           timeline.push(next)
+        } else {
+          has_bumped = timeline[now].ending() is none
         }
       }
     }
+
+    if now != before { (has_asked, has_bumped) = (false, false) }
+    news = status(tab)
+    expect (news.contains("leads to Robin") or news.contains("no way to Robin")) == has_asked
+    expect news.contains("You can’t push") == has_bumped
 
     expect tab.texts(css(".past small")) == timeline[now].moves.map(words.move_name)
     expect tab.is_disabled("Undo") == (now == 0)
