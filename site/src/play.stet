@@ -10,15 +10,19 @@ const scene_time = 260ms
 
 pub var game = Game(venue.puzzle.crowd)
 
-// Whether the last thing that the player tried was a step that can't be taken.
+// Whether the player has tried a step that can't be taken, and has had no move or hint since.
 pub var was_blocked = false
 
 // The move that the pointer is over, or that the keyboard has tabbed to.
 var aimed_move: Move? = none
 
-// The move to forecast. A blocked step has no forecast of its own, and showing none would look safe.
-pub live coming_move =
-  if @aimed_move is some(move) and @game.crowd_after(move) is not none { move } else { Move.stay }
+// The move to forecast. A blocked step has no forecast of its own, and showing none would look
+// safe.
+pub live coming_move = if @aimed_move is some(move) and @game.crowd_after(move) is not none {
+  move
+} else {
+  Move.stay
+}
 
 // A later count whose revelers are lit up in place of the coming one's.
 pub var peeked_count: Int? = none
@@ -94,6 +98,7 @@ action show_turn(scenes: List<Scene>) {
 
 // Goes back to just before this count. The later moves can be redone.
 pub fn rewind_to(count: Int) {
+  if not @can_undo { return }
   clear_turn()
   for _ in @game.count()..count { @history.undo(edit @game) }
 }
@@ -103,6 +108,7 @@ pub fn take_back() { rewind_to(@game.count() + 1) }
 pub fn start_over() { rewind_to(first_count) }
 
 pub fn redo() {
+  if not @can_redo { return }
   clear_turn()
   @history.redo(edit @game)
 }

@@ -7,15 +7,14 @@ import ./words
 
 pub view Status() {
   <p class="news" role="status" class.sr-only={play.shown_ending is not none and play.hint is none}>
+    if play.was_blocked { "You can only step onto a free spot. You can’t push. " }
     if play.hint is some(hint) {
       <Advice hint={hint}/>
     } else if play.shown_ending is some(ending) {
       {words.story(ending)}
     } else if play.game.ending() is not none {
       "Hold your breath…"
-    } else if play.was_blocked {
-      "You can only step onto a free spot. You can’t push."
-    } else {
+    } else if not play.was_blocked {
       <b>"Your move. "</b>
       {words.coming_surge(play.game.crowd, play.game.count())}
     }
