@@ -45,3 +45,9 @@ test "the ending isn't given away while the last surge is being shown" {
   press_moves(tab, "...")
   expect status(tab) == "Hold your breath…" and tab.count(css(".result")) == 0
 }
+
+test "nor does the Hint button give a win away" {
+  tab = open_quiet_tab("/")
+  press_moves(tab, ">>v.......")
+  expect status(tab) == "Hold your breath…" and tab.is_enabled("Hint")
+}
