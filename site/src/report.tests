@@ -1,4 +1,4 @@
-import test_tabs { css }
+import test_tabs { css, wait }
 import ./page_helpers { open_quiet_tab, play_moves, press_moves, status }
 
 with test_tabs
@@ -50,4 +50,17 @@ test "nor does the Hint button give a win away" {
   tab = open_quiet_tab("/")
   press_moves(tab, ">>v.......")
   expect status(tab) == "Hold your breath…" and tab.is_enabled("Hint")
+}
+
+test "until the last surge is over, the sky and the desk are the same for a win as for a loss" {
+  (city, moves, _) = each(endings)
+  tab = open_quiet_tab("/?city={city}")
+  press_moves(tab, moves)
+  expect tab.count(css(".result")) == 0
+  while tab.count(css(".result")) == 0 {
+    expect status(tab) == "Hold your breath…"
+    expect tab.texts(css("button:disabled")) == ["Redo"]
+    expect tab.count(css(".firework, .confetti, .over, .celebrating")) == 0
+    wait(50ms)
+  }
 }
