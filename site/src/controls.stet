@@ -56,7 +56,7 @@ pub view Tools() {
     <button class="ghost" disabled={not play.can_undo} on.click={play.start_over()}>
       <Icon name={icons.rotate_ccw}/>"Restart"
     </button>
-    <button class="ghost" disabled={play.is_won} on.click={play.ask_for_hint()}>
+    <button class="ghost" disabled={play.is_celebrating} on.click={play.ask_for_hint()}>
       <Icon name={icons.lightbulb}/>"Hint"
     </button>
   </div>

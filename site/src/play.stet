@@ -41,7 +41,7 @@ pub live shown =
 pub live called_count = @passing_scene?.count else @game.count()
 pub live is_settled = @passing_scene is none
 pub live shown_ending = if @is_settled { @game.ending() } else { none }
-pub live is_won = @game.ending() == :together
+live is_won = @game.ending() == :together
 pub live is_celebrating = @is_won and @is_settled
 pub live can_undo = @history.can_undo()
 pub live can_redo = @history.can_redo()
