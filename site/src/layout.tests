@@ -21,3 +21,32 @@ test "a count with four hats keeps them off the board on a small phone" {
   tab.resize(320, 640)
   expect is_inside(tab.bounding_box(css(".current .hat-10")), tab.bounding_box(css(".current")))
 }
+
+// From the smallest phone to a wide screen, with both sides of each width where the layout changes.
+const widths: List<Int> = [320, 340, 360, 519, 520, 899, 900, 1024, 1280, 1920]
+
+test "at every width, the page's parts keep to their own room" {
+  set_time_limit(120s)
+
+  // San Francisco has every hat, and the largest square.
+  tab = open_tab("/?city=san_francisco")
+  for width in widths {
+    tab.resize(width, 700)
+    expect not tab.overflows_horizontally(css("html"))
+    parts = tab.bounding_boxes(css("main > *"))
+    for at, part in parts { expect not parts[..at].any(other => other.overlaps(part)) }
+    for row in 1..=10 {
+      count = tab.bounding_box(css("li:nth-child({row}) button"))
+      expect is_inside(count, tab.bounding_box(css(".countdown")))
+      expect tab.bounding_boxes(css("li:nth-child({row}) .hat")).all(hat => is_inside(hat, count))
+    }
+
+    for opener in ["Cities", "How to play"] {
+      tab.click(opener)
+      title = tab.bounding_box(css("dialog h2"))
+      expect not tab.overflows_horizontally(css("dialog"))
+      expect tab.bounding_box("Close").x > title.x + title.width - 0.5
+      tab.click("Close")
+    }
+  }
+}
