@@ -37,5 +37,5 @@ dialog {
   background: var(--panel);
   color: var(--cream);
 }
-dialog header { display: flex; align-items: start; justify-content: space-between }
+dialog header { display: flex; flex-wrap: nowrap; align-items: start; justify-content: space-between }
 dialog h2 { margin: 0; font: 700 1.7rem/1.2 var(--font-heading) }

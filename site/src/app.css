@@ -20,9 +20,10 @@ h1 { margin: 0; color: var(--gold); font-size: clamp(1.15rem, 2.7vw, 2.4rem); fo
 nav { display: flex; gap: 2px }
 nav button { color: var(--cream) }
 
+/* The last column has to hold a count with four hats. */
 main {
   display: grid;
-  grid-template: "brief stage counts" auto "desk stage counts" minmax(0, 1fr) / 250px minmax(0, 1fr) clamp(175px, 19.5vw, 250px);
+  grid-template: "brief stage counts" auto "desk stage counts" minmax(0, 1fr) / 250px minmax(0, 1fr) clamp(202px, 19.5vw, 250px);
   gap: 12px 24px;
   width: min(100%, 1480px);
   margin: 0 auto;

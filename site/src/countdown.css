@@ -46,7 +46,8 @@ b { width: 1.7rem; font-size: 1.25rem; text-align: center }
   h2, small { display: none }
   ol { grid-template-columns: repeat(10, minmax(0, 1fr)); gap: 2px }
   button { flex-direction: column; gap: 2px; height: 58px; padding: 2px 0; border-radius: 7px }
-  b { font-size: 1rem; line-height: 1.3 }
-  .hats { flex-wrap: wrap; justify-content: center; gap: 1px }
-  .hat { width: 14px; border-radius: 3px; font-size: 11px; line-height: 13px; clip-path: none }
+  b { width: auto; font-size: 1rem; line-height: 1.3 }
+  .hats { flex-wrap: wrap; justify-content: center; gap: 1px; width: 100% }
+  /* A count has room for two rows of hats, so two always have to fit across. */
+  .hat { width: min(14px, 50% - 1px); border-radius: 3px; font-size: 11px; line-height: 13px; clip-path: none }
 }
