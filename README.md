@@ -50,7 +50,7 @@ For every game:
 - A turn's scenes begin with your move, and end on the very crowd that the game goes on with, whether it wins or loses.
 - The solver finds a win exactly when there is one. A hint's move keeps a win within reach, and a hint to go back names the latest unfinished position that can be won.
 
-Every crowd is checked before it's played: it has one player and one friend, they start on opposite sides, its solution is replayed and wins, and standing still is replayed and loses. The tour's crowds are checked as the page is built, and an after-party's at run time, as it's made. What's proved is that no `Puzzle` can exist without passing that check, and that the check turns no fit crowd away.
+Every crowd is checked before it's played: it has one player and one friend, they start on opposite sides, its solution is replayed and wins, and standing still is replayed and loses. The tour's crowds are checked as the page is built, and an after-party's at run time, as it's made. What's proved is that no `Puzzle` can exist without passing that check, that every win of one has a step in it, and that the check turns no fit crowd away.
 
 The proofs stop at the values that the rules give to the page, and say nothing of what it does with them. They're about calls that return, so they don't rule out a panic or a long wait. They take the square's edges from the code's own `Plaza.has`.
 

@@ -6,6 +6,13 @@ pub const standing_still: List<Move> = List.filled(10, Move.stay)
 
 pub type Puzzle { pub readonly crowd: Crowd, pub readonly solution: List<Move> }
   claim Game(@crowd).is_won_by(@solution)
+  // Every win has a step in it. This doesn't rely on `standing_still`, which the check uses.
+  claim every moves: List<Move> {
+    if Game(@crowd).is_won_by(moves) {
+      any move in moves { move != :stay }
+    }
+  }
+
   claim not Game(@crowd).is_won_by(standing_still)
   claim @crowd.spot_of(:player)?.x == 0 and @crowd.spot_of(:friend)?.x == @crowd.plaza.width - 1
   claim @crowd.guests.count(guest => guest.role == :player) == 1
