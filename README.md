@@ -48,6 +48,7 @@ For every game:
 - A move is refused only if the game is over, or it's a step onto a guest or out of the square. Your step takes you one spot that way, and moves nobody else.
 - A game is won exactly when ten moves have been made and the friends share an edge. A loss names a friend who is really gone, or else how many steps short you were.
 - A turn's scenes begin with your move, and end on the very crowd that the game goes on with, whether it wins or loses.
+- Before a count, the revelers who are marked as ready are exactly those whose hats divide it.
 - The solver finds a win exactly when there is one. A hint's move keeps a win within reach, and a hint to go back names the latest unfinished position that can be won.
 
 Every crowd is checked before it's played: it has one player and one friend, they start on opposite sides, its solution is replayed and wins, and standing still is replayed and loses. The tour's crowds are checked as the page is built, and an after-party's at run time, as it's made. What's proved is that no `Puzzle` can exist without passing that check, that every win of one has a step in it, and that the check turns no fit crowd away.
@@ -58,7 +59,7 @@ The proofs stop at the values that the rules give to the page, and say nothing o
 
 - That the claims say what was meant. plain.tests has a second version of the rules, which shares no code with them. It's compared on every row and column of six spots, filled with called and uncalled revelers, on random squares, and on every move from each position of random games.
 - That the page plays the checked crowd by these rules. After each event in a page test, its game has to be the one that its moves lead to. Long mixes of moves, undo, redo and rewind are compared with a plain timeline.
-- The scene between a turn's first and last, and the forecast's routes, which are compared with the second version on winning and losing moves. Poses and sparks have only examples.
+- The scene between a turn's first and last, and the forecast's routes, which are compared with the second version on winning and losing moves. In random games, each guest's pose during a surge has to fit what happens to them, and each stopped reveler has to have a spark.
 - That a shared after-party address keeps its crowd. Four are read back from the page, and 101 of each turnout are held to a fingerprint.
 - That making an after-party comes to an end. A packed one took a tenth of a second typically, and 0.8 seconds at worst, in 60 tries. It uses a quicker search than the hints do, which may pass over a crowd that can be won.
 - The page itself: what it draws and says, including each ending's words and each arrow, and its addresses and saved progress. The tests win all twelve cities through its buttons.

@@ -29,6 +29,11 @@ fn figure_of(guest: Guest, count: Int) -> Figure {
 pub fn before_count(crowd: Crowd, count: Int) -> Scene {
   claim guests_in(result.figures) == crowd.guests and result.count == count
 
+  // The revelers who are lit are exactly those whose hats divide the count.
+  claim every figure in result.figures {
+    (figure.pose == :ready) == (figure.role is :reveler(hat, _) and count % hat == 0)
+  }
+
   Scene { count, figures: crowd.guests.map(guest => figure_of(guest, count)) }
 }
 

@@ -1,5 +1,5 @@
 import ./game { all_moves }
-import ./grid { Plaza }
+import ./grid { Direction, Plaza }
 import ./helpers { crowd_of, random_positions }
 import ./plain
 import ./tour
@@ -98,4 +98,42 @@ test "a route turns corners, and may end outside the plaza" {
   scenes = first_turn("2> P . . / . . 5^ F")
   expect route(scenes, :player).map(spot => (spot.x, spot.y)) == [(1, 0), (2, 0), (2, -1)]
   expect route(scenes, :friend).size == 1
+}
+
+// Whether there's a spark straight ahead of this figure, in their own line of guests.
+fn meets_a_spark(scene: Scene, figure: Figure, facing: Direction) -> Bool {
+  var spot = figure.spot
+  while scene.figures.any(it => it.spot == spot) {
+    if scene.clashes.any(clash => spot == clash.one or spot == clash.other) { return true }
+    spot = spot.next(facing)
+  }
+
+  false
+}
+
+test "a stopped reveler has a spark to show why, and nobody at a spark moves" (seed: u32) {
+  for game in random_positions(seed) {
+    scenes = turn(game, :stay)
+    rows_surge = game.crowd.guests.any(guest => guest.stride(game.count())?.axis == :rows)
+    for at in 1..scenes.size {
+      scene = scenes[at]
+      axis = if at == 1 and rows_surge { Axis.rows } else { Axis.columns }
+      for figure in scene.figures {
+        has_moved = scenes[at - 1].figures.any(it => it.id == figure.id and it.spot != figure.spot)
+        is_called = figure.role is :reveler(hat, _) and game.count() % hat == 0
+        if figure.pose != :leaving {
+          expect (figure.pose == :ready) == is_called
+          expect (figure.pose == :shoved) == (has_moved and not is_called)
+        }
+
+        if scene.clashes.any(it => figure.spot == it.one or figure.spot == it.other) {
+          expect not has_moved
+        }
+
+        if is_called and not has_moved and figure.role is :reveler(_, facing) {
+          if facing.axis == axis { expect meets_a_spark(scene, figure, facing) }
+        }
+      }
+    }
+  }
 }
