@@ -87,6 +87,19 @@ test "a mistyped address and damaged progress lead to the start of the tour" {
   expect tab.texts(css(".brief h2")) == ["Auckland"]
 }
 
+test "a win that couldn't be saved is saved with the next one" {
+  tab = open_quiet_tab("/")
+  tab.set_storage_full(true)
+  play_moves(tab, ">>v.......")
+  expect tab.stored(:local, "progress") is none
+  tab.set_storage_full(false)
+  tab.click("On to Sydney")
+  play_moves(tab, ">><^>...>.")
+  tab.reload()
+  tab.click("Cities")
+  expect tab.texts(css(".solved span")) == ["Auckland", "Sydney"]
+}
+
 test "wins in two tabs are both kept" {
   one = open_tab("/?city=auckland")
   other = open_tab("/?city=sydney")
