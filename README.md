@@ -73,7 +73,7 @@ The proofs stop at the values that the rules give to the page, and say nothing o
 - That the rings on the page are true of the move that's aimed at, over mixes of pointing, clicks and keys, and that the keyboard can preview whatever the pointer can.
 - The scene between a turn's first and last, and the forecast's routes, which are compared with the second version on winning and losing moves. In random games, each guest's pose during a surge has to fit what happens to them, and each stopped reveler has to have a spark.
 - That a shared after-party address keeps its crowd. Four are read back from the page, and 101 of each turnout are held to a fingerprint.
-- That making an after-party comes to an end. A packed one took a tenth of a second typically, and 0.8 seconds at worst, in 924 tries, and the slowest hint in them took 0.06 seconds. Making one uses a quicker search than the hints do, which may pass over a crowd that can be won.
+- That making an after-party comes to an end. A packed one took a tenth of a second typically, and 0.8 seconds at worst, in 924 tries, and the slowest of four hints in each took 0.06 seconds. Making one uses a quicker search than the hints do, which may pass over a crowd that can be won.
 - The page itself: what it draws and says, including each ending's words and each arrow, its addresses and saved progress, and its layout at ten widths from 320 to 1920 pixels. The tests win all twelve cities through its buttons.
 
 No test listens to the sound, or looks at the colors or the skylines.
