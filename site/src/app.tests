@@ -145,6 +145,7 @@ test "Space stands still, and doesn't also press the button that was last clicke
   tab.click("Step right")
   play_moves(tab, ".")
   expect tab.texts(css(".past small")) == ["Step right", "Stand still"]
+  expect is_at(tab, "You", 2, 2) and tab.texts(css(".current b")) == ["8"]
 }
 
 test "random clicks never break the page" {

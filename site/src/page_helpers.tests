@@ -26,6 +26,21 @@ pub fn play_moves(tab: BrowserTab, moves: Str) {
   wait(1s)
 }
 
+// Presses Tab until this button has the focus, going backward for one in the masthead.
+pub fn tab_to(tab: BrowserTab, label: Str) {
+  key = if tab.count(css("nav [aria-label='{label}']")) == 1 { "shift+tab" } else { "tab" }
+  for _ in 0..30 {
+    tab.press(key)
+    if tab.is_focused(label) { return }
+  }
+
+  panic("Tab doesn't reach {label}")
+}
+
+pub fn current_count(tab: BrowserTab) -> Int {
+  tab.texts(css(".current b")).join("").to_int() else panic("no count is current")
+}
+
 pub fn status(tab: BrowserTab) -> Text { tab.texts(css(".news")).join("") }
 
 // Columns and rows count from 1. board.tests checks that guests are drawn where they're described.
