@@ -1,7 +1,7 @@
 import random
 import test_tabs { BrowserTab, css, open_blank_tab, wait }
 import ./game { Game, Move, all_moves }
-import ./page_helpers { open_quiet_tab, play_moves }
+import ./page_helpers { open_quiet_tab, play_moves, tab_to }
 import ./tour { City }
 import ./words
 
@@ -96,6 +96,49 @@ test "whatever came before, the forecast is true of the move that's aimed at, or
     coming = if game.after(aimed) is none { Move.stay } else { aimed }
     for role in [Role.player, :friend] {
       expect mark_shown(tab, role) == mark_due(game, coming, role)
+    }
+  }
+}
+
+test "on a pad button that's been tabbed to, Space makes the move that's forecast" {
+  set_time_limit(120s)
+  city = each(City.mumbai, City.london, City.rio, City.new_york)
+  tab = open_quiet_tab("/?city={city.name}")
+  var rng = random.new(city.number())
+  var timeline: List<Game> = [Game(tour.puzzle_in(city).crowd)]
+  for _ in 0..8 {
+    move = all_moves[rng.below(all_moves.size)]
+    tab_to(tab, words.move_name(move))
+    for _ in 0..8 {
+      game = timeline[timeline.size - 1]
+      coming = if game.after(move) is none { Move.stay } else { move }
+      for role in [Role.player, :friend] {
+        expect mark_shown(tab, role) == mark_due(game, coming, role)
+      }
+
+      match rng.below(7) {
+        0 => tab.hover(words.move_name(all_moves[rng.below(all_moves.size)]))
+        1 => tab.hover(css(".target[data-move=stay]"))
+        2 => tab.hover("Cities")
+        3 => tab.press("h")
+        4 => {
+          tab.press("z")
+          timeline.truncate(max(timeline.size - 1, 1))
+        }
+        else => {
+          tab.press("space")
+          if game.after(move) is some(next) { timeline.push(next) }
+        }
+      }
+
+      last = timeline[timeline.size - 1]
+      expect tab.texts(css(".past small")) == last.moves.map(words.move_name)
+      if last.ending() is not none {
+        tab.press("r")
+        timeline.truncate(1)
+      }
+
+      wait(1s)
     }
   }
 }
