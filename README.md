@@ -11,7 +11,7 @@ A tour of twelve cities follows midnight west, and teaches one trick at a time. 
 | Undo, redo or restart | Z, Y or R | Their buttons, or a past number in the countdown |
 | Get a hint | H | Hint |
 
-Space always stands still, so outside a dialog it's Enter that presses a button. Dashed rings show where you and Robin are about to be shoved if you stand still. To see that for a step, point at it, or tab to it on the pad. They go back to standing still if that step is blocked, and after any move that isn't made on the pad.
+Space presses a button if you've tabbed to it. Dashed rings show where you and Robin are about to be shoved if you stand still. To see that for a step, point at it, or tab to it on the pad. They go back to standing still if that step is blocked, and after any move that isn't made on the pad.
 
 It's written in Stet, whose pages are experimental, and has only been tried in Chromium. It needs Node 22.15 or later.
 
@@ -25,7 +25,6 @@ It's written in Stet, whose pages are experimental, and has only been tried in C
 SPEC.md doesn't settle these. Each gives what the page does today, and then the alternative.
 
 - **Should a game in progress be kept?** A reload, Back or another city drops its moves without asking. They could be saved, and replayed on return.
-- **Should Space press a button that has the focus?** It stands still, even on Undo or Step left, which costs a count until it's undone. It could stand still only when the keyboard hasn't tabbed to a button.
 - **Should a finger be able to preview a step?** A tap takes the step at once, so on a touch screen the rings show only standing still. A first tap could preview, and a second one step.
 - **Should a broken address say so?** One that's mistyped or cut short opens the tour with no message. The page could say that it has no such crowd.
 - **Should saved progress outlast a city that the page doesn't know?** One unknown name, as after a rollback of a version with more cities, shows every city as unsolved. The page could skip just that name.
@@ -39,6 +38,9 @@ SPEC.md doesn't settle these. Each gives what the page does today, and then the 
 - Pushes that meet head on cancel completely, even two against one. So do two that want the same empty spot. A canceled push goes no further, so it doesn't contest a gap beyond the reveler who stopped it.
 - The square has no walls, so only an opposing push can stop a reveler. Whoever goes over the edge is gone, and if that's you or Robin, the game is lost.
 - Side by side means sharing an edge, after 1 has been called and its revelers have moved.
+- One press of Space does one thing at most. It presses a button that the keyboard has tabbed to, and otherwise stands still. After an arrow key, a click or a tap, it stands still until the next Tab. The focus that an ending gives to its own button isn't tabbing, so one Space too many never skips an ending.
+- If the button that was tabbed to has gone gray, as Undo does at 10, Space does nothing. If it has gone altogether, as Try again does, Space stands still.
+- On a pad button that's been tabbed to, the rings forecast the move that Space would make, wherever the pointer is.
 - A hint stays until the position changes.
 - A puzzle has exactly one player and one friend.
 - An after-party's address always opens the same crowd, even in a later version of the page.
@@ -71,6 +73,7 @@ The proofs stop at the values that the rules give to the page, and say nothing o
 - That the claims say what was meant. plain.tests has a second version of the rules, which shares no code with them. It's compared on every row and column of six spots, filled with called and uncalled revelers, on random squares, and on every move from each position of random games.
 - That the page plays the checked crowd by these rules. After each event in a page test, its game has to be the one that its moves lead to. Long mixes of moves, undo, redo and rewind are compared with a plain timeline, along with when a hint or a blocked step is shown.
 - That the rings on the page are true of the move that's aimed at, over mixes of pointing, clicks and keys, and that the keyboard can preview whatever the pointer can.
+- What Space does. Over mixes of keys, clicks and taps, it has to do just what pressing the tabbed button does in a second tab, or else stand still, and on the pad it has to make the move that the rings showed.
 - The scene between a turn's first and last, and the forecast's routes, which are compared with the second version on winning and losing moves. In random games, each guest's pose during a surge has to fit what happens to them, and each stopped reveler has to have a spark.
 - That a shared after-party address keeps its crowd. Four are read back from the page, and 101 of each turnout are held to a fingerprint.
 - That making an after-party comes to an end. A packed one took a tenth of a second typically, and 0.8 seconds at worst, in 924 tries, and the slowest of four hints in each took 0.06 seconds. Making one uses a quicker search than the hints do, which may pass over a crowd that can be won.

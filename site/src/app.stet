@@ -16,7 +16,12 @@ import ./tour
 import ./venue
 
 view Page() {
-  <div class="night dark" on.keydown={keys.press(event)}>
+  <div
+    class="night dark"
+    on.keydown={keys.press(event)}
+    on.pointerdown={keys.stop_tabbing()}
+    on.focusin={keys.hear_focus(event, none)}
+  >
     <Sky city={venue.backdrop} count={play.called_count} is_celebrating={play.is_celebrating}/>
     <Masthead/>
     <main>
@@ -47,7 +52,8 @@ view Masthead() {
       <h1>"Ten Seconds to Midnight"</h1>
       <p class="goal">"Be right beside " <b>"Robin"</b> " when the count runs out."</p>
     </hgroup>
-    <nav>
+    // A Tab from the browser's own bar lands here or in the countdown, and only its keyup is heard.
+    <nav on.keyup={keys.hear_tab(event)}>
       <button class="ghost" aria-label="How to play" on.click={@is_helping = true}>
         <Icon name={icons.circle_question_mark}/><span>"How to play"</span>
       </button>

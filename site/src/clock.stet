@@ -1,13 +1,13 @@
 // The tour as a clock face, with a city at each hour.
 import icons { Icon }
 import math { tau }
-import widgets/dialog
+import ./modal { Modal }
 import ./party { Turnout }
 import ./tour { City }
 import ./venue
 
 pub view TourClock(on.close) {
-  <dialog.Dialog class="tour" aria-label="The tour" on.close={on.close()}>
+  <Modal class="tour" aria-label="The tour" on.close={on.close()}>
     <header>
       <hgroup>
         <h2>"Chase midnight west"</h2>
@@ -42,7 +42,7 @@ pub view TourClock(on.close) {
         </button>
       }
     </div>
-  </dialog.Dialog>
+  </Modal>
 }
 
 view Dial(hour: Int) {

@@ -1,6 +1,7 @@
 // The buttons that play the game.
 import icons { Icon }
 import ./game { Move, all_moves }
+import ./keys { Order }
 import ./play
 import ./words
 
@@ -33,9 +34,7 @@ pub view Pad() {
         }
         on.pointermove={play.aim(move)}
         on.pointerleave={play.stop_aiming(move)}
-        // This hears the Tab that brought the focus here. on.focus would also hear a tap, and a
-        // return from another window.
-        on.keyup={if event.key == "Tab" { play.aim(move) }}
+        on.focusin={keys.hear_focus(event, :move(move))}
         on.blur={play.stop_aiming(move)}
       >
         <MoveIcon move={move}/>
@@ -47,17 +46,28 @@ pub view Pad() {
 
 pub view Tools() {
   <div class="tools">
-    <button class="ghost" disabled={not play.can_undo} on.click={play.take_back()}>
+    <Tool order={:undo} disabled={not play.can_undo}>
       <Icon name={icons.undo_2}/>"Undo"
-    </button>
-    <button class="ghost" disabled={not play.can_redo} on.click={play.redo()}>
+    </Tool>
+    <Tool order={:redo} disabled={not play.can_redo}>
       <Icon name={icons.redo_2}/>"Redo"
-    </button>
-    <button class="ghost" disabled={not play.can_undo} on.click={play.start_over()}>
+    </Tool>
+    <Tool order={:restart} disabled={not play.can_undo}>
       <Icon name={icons.rotate_ccw}/>"Restart"
-    </button>
-    <button class="ghost" disabled={play.is_celebrating} on.click={play.ask_for_hint()}>
+    </Tool>
+    <Tool order={:hint} disabled={play.is_celebrating}>
       <Icon name={icons.lightbulb}/>"Hint"
-    </button>
+    </Tool>
   </div>
+}
+
+view Tool(order: Order, disabled: Bool, children: view()) {
+  <button
+    class="ghost"
+    disabled={disabled}
+    on.click={keys.obey(order)}
+    on.focusin={keys.hear_focus(event, order)}
+  >
+    children()
+  </button>
 }

@@ -1,11 +1,12 @@
 // The ten counts. Those to come show which hats they move, and those gone show what the player did.
 import ./controls { MoveIcon }
 import ./game { Move, first_count }
+import ./keys
 import ./play
 import ./words
 
 pub view Countdown() {
-  <section class="countdown">
+  <section class="countdown" on.keyup={keys.hear_tab(event)}>
     <h2>"Who moves when"</h2>
     <ol>
       for count in reverse 1..=first_count {

@@ -1,12 +1,24 @@
 // Shows where the coming surge will leave the two friends.
 import ./crowd { Role }
+import ./game { Move }
 import ./grid { Spot }
+import ./keys
 import ./people { spot_size }
 import ./play
 import ./scene
 
+// A pad button that's been tabbed to outranks the pointer, since it's what Space would press.
+live aimed_move = if keys.tabbed_order is some(:move(move)) { some(move) } else { play.aimed_move }
+
+// A blocked step has no forecast of its own, and showing none would look safe.
+live coming_move = if @aimed_move is some(move) and play.game.crowd_after(move) is not none {
+  move
+} else {
+  Move.stay
+}
+
 pub view Forecast() {
-  live scenes = scene.turn(play.game, play.coming_move)
+  live scenes = scene.turn(play.game, @coming_move)
 
   <g class="forecast" aria-hidden="true">
     <g class="for-player"><Route spots={scene.route(@scenes, Role.player)}/></g>

@@ -1,15 +1,15 @@
 // How to play. The examples are run by the game's own rules, so they can't disagree with it.
 import icons { Icon }
-import widgets/dialog
 import widgets/shortcuts
 import ./board { Board }
 import ./game { Game }
 import ./keys
+import ./modal { Modal }
 import ./scene
 import ./sketch
 
 pub view Help(on.close) {
-  <dialog.Dialog class="help" aria-label="How to play" on.close={on.close()}>
+  <Modal class="help" aria-label="How to play" on.close={on.close()}>
     <header>
       <h2>"How to play"</h2>
       <button class="ghost icon" aria-label="Close" on.click={on.close()}>
@@ -37,10 +37,11 @@ pub view Help(on.close) {
     <p>
       "A dashed ring shows where you or Robin will be shoved if you stand still, or make the move that "
       "you’re pointing at or have tabbed to. "
-      "Pick a number in the countdown to see who it calls, or to go back to it."
+      "Pick a number in the countdown to see who it calls, or to go back to it. "
+      "If you’ve just tabbed to a button, Space presses it."
     </p>
     <shortcuts.Sheet class="keys" commands={keys.commands}/>
-  </dialog.Dialog>
+  </Modal>
 }
 
 view Example(title: Str, crowd: Str, children: view()) {

@@ -19,11 +19,59 @@ pub const commands: List<Command<Order>> = [
 
 var listener = shortcuts.Listener()
 
+// Whether the player has pressed Tab since the last arrow key, click, tap or ending.
+var has_tabbed = false
+
+// What the focused button does, if it's on the pad or is a tool. A tool that goes gray loses the
+// focus but stays here, so one Space too many on Undo doesn't stand still and lose the redos.
+var focused_order: Order? = none
+
+// Space gives this order, and the forecast shows it if it's a move.
+pub live tabbed_order = if @has_tabbed { @focused_order } else { none }
+
+// An ending gives the focus to its own button.
+task follow_ending {
+  restart on play.shown_ending
+
+  if play.shown_ending is not none { stop_tabbing() }
+}
+
+pub fn stop_tabbing() { @has_tabbed = false }
+
+// The innermost element that hears the focus arrive says what's there.
+pub fn hear_focus(event: BasicEvent, order: Order?) {
+  event.stop_propagation()
+  @focused_order = order
+}
+
+// Ctrl and Tab go between the browser's tabs.
+pub fn hear_tab(event: KeyEvent) {
+  if event.key == "Tab" and not event.ctrl { @has_tabbed = true }
+}
+
+pub fn hear_arrow(event: KeyEvent) {
+  if event.key.starts_with("Arrow") { stop_tabbing() }
+}
+
 pub fn press(event: KeyEvent) {
-  order = @listener.press(event, commands) else return
+  hear_tab(event)
+  hear_arrow(event)
+
+  // The browser presses any other button that's been tabbed to, unless it has gone since.
+  is_space = event.key == " "
+  is_on_other_button = @has_tabbed and @focused_order is none and not event.target_is_self
+  if is_space and is_on_other_button and not event.repeat { return }
+
+  command = @listener.press(event, commands) else return
+
+  // A key that's held a moment too long would use up the whole countdown.
+  if event.repeat and command is :move(_) { return }
+  obey(if is_space { @tabbed_order else command } else { command })
+}
+
+pub fn obey(order: Order) {
   match order {
-    // A key that's held a moment too long would use up the whole countdown.
-    :move(move) => if not event.repeat { play.make_move(move) }
+    :move(move) => play.make_move(move)
     :undo => play.take_back()
     :redo => play.redo()
     :restart => play.start_over()

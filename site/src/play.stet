@@ -13,16 +13,8 @@ pub var game = Game(venue.puzzle.crowd)
 // Whether the player has tried a step that can't be taken, and has had no move or hint since.
 pub var was_blocked = false
 
-// The move that the pointer is over, or that the keyboard has tabbed to.
-var aimed_move: Move? = none
-
-// The move to forecast. A blocked step has no forecast of its own, and showing none would look
-// safe.
-pub live coming_move = if @aimed_move is some(move) and @game.crowd_after(move) is not none {
-  move
-} else {
-  Move.stay
-}
+// The move that the pointer is over, or whose button was last pressed.
+pub var aimed_move: Move? = none
 
 // A later count whose revelers are lit up in place of the coming one's.
 pub var peeked_count: Int? = none
