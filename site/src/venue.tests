@@ -1,4 +1,4 @@
-import test_tabs { css, open_tab, wait }
+import test_tabs { BrowserTab, css, open_tab, role, wait }
 import ./page_helpers {
   is_at, open_quiet_tab, play_moves, press_moves, shows_crowd, status, win_by_hints,
 }
@@ -139,4 +139,36 @@ test "the clock's hour hand points at the city that's being played" {
   tab = open_tab("/?city=tokyo")
   tab.click("Cities")
   expect tab.attribute(css(".hand.short"), "transform") == "rotate(90)"
+}
+
+fn has_notice(tab: BrowserTab) -> Bool {
+  tab.texts(role(:alert)) == ["That address doesn’t lead to a crowd, so here’s the tour."]
+}
+
+test "a broken address opens the tour, and says so until a move is made" {
+  tab = open_quiet_tab(
+    each(
+      "/?party=packed&crowd=23.",
+      "/?party=packed&crowd=",
+      "/?party=packed&crowd=4294967296",
+      "/?party=busy",
+      "/?crowd=23",
+      "/?city=atlantis",
+    )
+  )
+  expect tab.texts(css(".brief h2")) == ["Auckland"] and has_notice(tab)
+  play_moves(tab, "<")
+  tab.press("h")
+  wait(1m)
+  expect has_notice(tab)
+  play_moves(tab, ">")
+  expect not has_notice(tab)
+  tab.press("z")
+  expect not has_notice(tab)
+}
+
+test "other parameters are ignored" {
+  expect not has_notice(open_tab(each("/", "/?utm_source=x")))
+  tab = open_tab("/?party=packed&crowd=23&utm_source=x")
+  expect tab.texts(css(".place")) == ["Packed · Crowd 23"] and not has_notice(tab)
 }
