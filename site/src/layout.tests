@@ -1,4 +1,4 @@
-import test_tabs { BoundingBox, css, open_tab }
+import test_tabs { BoundingBox, css, open_tab, role }
 
 with test_tabs
 
@@ -8,6 +8,10 @@ fn is_inside(inner: BoundingBox, outer: BoundingBox) -> Bool {
     and inner.y > outer.y - 0.5
     and inner.x + inner.width < outer.x + outer.width + 0.5
     and inner.y + inner.height < outer.y + outer.height + 0.5
+}
+
+fn screen(width: Int, height: Int) -> BoundingBox {
+  BoundingBox { x: 0.0, y: 0.0, width: F64(width), height: F64(height) }
 }
 
 test "a count with four hats fits a small laptop window" {
@@ -48,5 +52,21 @@ test "at every width, the page's parts keep to their own room" {
       expect tab.bounding_box("Close").x > title.x + title.width - 0.5
       tab.click("Close")
     }
+  }
+}
+
+test "a broken address's notice is on the first screen, hides no words, and moves nothing as it goes" {
+  set_time_limit(120s)
+  tab = open_tab("/?crowd=23")
+  tab.set_reduced_motion(true)
+  for width in widths {
+    tab.resize(width, 640)
+    tab.reload()
+    notice = tab.bounding_box(role(:alert))
+    expect is_inside(notice, screen(width, 640))
+    expect not tab.bounding_boxes(css("h1, .goal, nav, main > *")).any(it => it.overlaps(notice))
+    before = tab.bounding_boxes(css(".board, .pad"))
+    tab.press("right")
+    expect tab.count(role(:alert)) == 0 and tab.bounding_boxes(css(".board, .pad")) == before
   }
 }

@@ -172,3 +172,56 @@ test "other parameters are ignored" {
   tab = open_tab("/?party=packed&crowd=23&utm_source=x")
   expect tab.texts(css(".place")) == ["Packed · Crowd 23"] and not has_notice(tab)
 }
+
+// What an address may have for each parameter, and what the page then calls the place.
+const cities: List<(Text, Text?)> = [
+  ("", none),
+  ("city=rio", "10 of 12 · Praça Mauá"),
+  ("city=Rio", none),
+  ("city=rio.", none),
+  ("city", none),
+]
+
+const turnouts: List<(Text, Text?)> = [
+  ("", none), ("party=lively", "Lively"), ("party=live", none), ("party=", none),
+]
+
+const numbers: List<(Text, Text?)> = [
+  ("", none), ("crowd=0", "0"), ("crowd=4294967295", "4294967295"), ("crowd=4294967296", none),
+  ("crowd=99999999999999999999", none), ("crowd=-1", none), ("crowd=2.5", none),
+  ("crowd=%ff%", none), ("crowd", none),
+]
+
+test "every address opens the crowd that it names, or says that it couldn't" {
+  set_time_limit(120s)
+  (city, place) = each(cities)
+  tab = open_tab("/")
+  tab.store(:local, "progress", `{"solved":["auckland"]}`)
+  for (party, turnout) in turnouts {
+    for (crowd, number) in numbers {
+      parts = [crowd, city, party].filter(part => not part.is_empty())
+      tab.visit("/?{(parts + ["from=chat"]).join("&")}")
+      named: Text? = if not city.is_empty() {
+        place
+      } else if turnout is some(title) and number is some(digits) {
+        "{title} · Crowd {digits}"
+      } else {
+        none
+      }
+
+      expect tab.texts(css(".place")) == [named else "2 of 12 · Circular Quay"]
+      expect has_notice(tab) == (named is none and not parts.is_empty())
+    }
+  }
+}
+
+test "the notice goes when a crowd is opened, and Back to the broken address says it again" {
+  tab = open_quiet_tab("/?crowd=23")
+  play_moves(tab, each("", "."))
+  tab.click("Cities")
+  tab.click(each("Auckland", "Tokyo", "Lively"))
+  expect not has_notice(tab)
+  play_moves(tab, ".")
+  tab.back()
+  expect has_notice(tab)
+}
