@@ -26,7 +26,6 @@ SPEC.md doesn't settle these. Each gives what the page does today, and then the 
 
 - **Should a game in progress be kept?** A reload, Back or another city drops its moves without asking. They could be saved, and replayed on return.
 - **Should a finger be able to preview a step?** A tap takes the step at once, so on a touch screen the rings show only standing still. A first tap could preview, and a second one step.
-- **Should a broken address say so?** One that's mistyped or cut short opens the tour with no message. The page could say that it has no such crowd.
 - **Should saved progress outlast a city that the page doesn't know?** One unknown name, as after a rollback of a version with more cities, shows every city as unsolved. The page could skip just that name.
 
 ## The rules
@@ -43,6 +42,7 @@ SPEC.md doesn't settle these. Each gives what the page does today, and then the 
 - On a pad button that's been tabbed to, the rings forecast the move that Space would make, wherever the pointer is.
 - A hint stays until the position changes.
 - A puzzle has exactly one player and one friend.
+- An address opens the crowd that it names, or the page says that it couldn't. One that has `city`, `party` or `crowd` but leads to no crowd opens the tour, with a notice that stays until a move is made or another crowd is opened. If it has `city`, that alone decides. Other parameters are ignored.
 - An after-party's address always opens the same crowd, even in a later version of the page.
 
 ## What's proved
@@ -94,4 +94,4 @@ It's all in site/src, where a file's tests and styles are beside it.
 | State | play, venue, keys, sound |
 | Views | app, board, people, targets, forecast, controls, countdown, report, sky, clock, help |
 
-It uses Stet's look, icons, dialog, shortcuts and undo. It leaves out toasts, since a hint has to stay until it's been used, and tooltips, since anything that needs explaining has to be readable on a touch screen too.
+It uses Stet's look, icons, dialog, shortcuts and undo. It leaves out toasts, since a hint or a broken address's notice has to stay until the player moves on, and tooltips, since anything that needs explaining has to be readable on a touch screen too.

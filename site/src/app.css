@@ -20,6 +20,20 @@ h1 { margin: 0; color: var(--gold); font-size: clamp(1.15rem, 2.7vw, 2.4rem); fo
 nav { display: flex; gap: 2px }
 nav button { color: var(--cream) }
 
+/* This lies over the skyline, so that the board and the pad don't move when it goes. */
+.detour {
+  grid-area: 1 / 1;
+  place-self: end center;
+  margin: 0 8px -6px;
+  padding: 3px 12px;
+  border-radius: 8px;
+  background: var(--cream);
+  color: var(--night);
+  font-weight: 600;
+  line-height: 1.25;
+  text-align: center;
+}
+
 /* The last column has to hold a count with four hats. */
 main {
   display: grid;
@@ -51,6 +65,7 @@ main {
   header { padding: 4px 4px 0 12px }
   h1 { line-height: 34px; white-space: nowrap }
   .goal { max-width: calc(50vw - 60px); font-size: 0.8rem; line-height: 1.3 }
+  .detour { font-size: 0.8rem }
   nav { gap: 0 }
   nav button { width: 36px; padding: 0 }
   nav span, .key-note { display: none }

@@ -24,6 +24,9 @@ view Page() {
   >
     <Sky city={venue.backdrop} count={play.called_count} is_celebrating={play.is_celebrating}/>
     <Masthead/>
+    if venue.shows_notice {
+      <p class="detour" role="alert">"That address doesn’t lead to a crowd, so here’s the tour."</p>
+    }
     <main>
       <Brief/>
       <Stage/>

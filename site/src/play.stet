@@ -71,6 +71,7 @@ pub fn make_move(move: Move) {
   }
 
   clear_turn()
+  venue.drop_notice()
   sound.call(@game.count())
   show_turn(scene.turn(@game, move))
   @history.record(replace(edit @game, next))

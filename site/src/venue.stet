@@ -20,6 +20,20 @@ var home = City.all.first_where(it => not @solved.has(it)) else City.auckland
 
 pub live here = read_address() else Venue.city(@home)
 
+live is_address_broken =
+  read_address() is none and ["city", "party", "crowd"].any(name => router.query(name) is not none)
+
+// Whether to say that the address leads to no crowd.
+pub var shows_notice = false
+
+task follow_address {
+  restart on @is_address_broken
+
+  @shows_notice = @is_address_broken
+}
+
+pub fn drop_notice() { @shows_notice = false }
+
 pub live puzzle = match @here {
   :city(city) => tour.puzzle_in(city)
   :party(party) => party.puzzle()
