@@ -225,3 +225,35 @@ test "the notice goes when a crowd is opened, and Back to the broken address say
   tab.back()
   expect has_notice(tab)
 }
+
+fn tally(tab: BrowserTab) -> Text {
+  tab.click("Cities")
+  words_shown = tab.texts(css(".tally")).join("")
+  tab.click("Close")
+  words_shown
+}
+
+fn win(tab: BrowserTab, city: City) {
+  for move in tour.puzzle_in(city).solution { tab.click(words.move_name(move)) }
+  wait(1s)
+}
+
+test "a saved name that the page doesn't know isn't counted, and stays saved" {
+  tab = open_quiet_tab("/")
+  tab.store(:local, "progress", `{"solved":["auckland","lima","sydney"]}`)
+  tab.reload()
+  expect tab.texts(css(".brief h2")) == ["Tokyo"] and tally(tab) == "2 of 12 cities solved"
+  win(tab, :tokyo)
+  tab.reload()
+  expect tab.texts(css(".brief h2")) == ["Shanghai"] and tally(tab) == "3 of 12 cities solved"
+  expect tab.stored(:local, "progress") == `{"solved":["auckland","lima","sydney","tokyo"]}`
+}
+
+test "progress that can't be read at all starts afresh" {
+  tab = open_quiet_tab("/")
+  tab.store(:local, "progress", each("nonsense", `{"solved":["sydney"`, `{"solved":"sydney"}`))
+  tab.reload()
+  expect tally(tab) == "0 of 12 cities solved"
+  win(tab, :auckland)
+  expect tab.stored(:local, "progress") == `{"solved":["auckland"]}`
+}
