@@ -257,3 +257,48 @@ test "progress that can't be read at all starts afresh" {
   win(tab, :auckland)
   expect tab.stored(:local, "progress") == `{"solved":["auckland"]}`
 }
+
+type SavedName = known(City) | shouted(City) | other(Text)
+type SavedNames = List<SavedName> where it.size <= 16
+
+fn progress_text(names: [Text]) -> Text { "\{\"solved\":{json.encode(names)}\}" }
+
+test "whatever names are saved, just the tour's are shown, and a win adds its own and removes none" (
+  drawn: SavedNames,
+  city: City,
+  is_heard: Bool,
+) {
+  set_time_limit(120s)
+  names: List<Text> = drawn.map(name => match name {
+    :known(it) => Text(it.name)
+    :shouted(it) => it.name.upper_ascii()
+    :other(text) => text
+  })
+
+  // Another tab saves them, and this one may not have heard of that by the time that it wins.
+  tab = open_quiet_tab("/?city={city.name}")
+  tab.store(:local, "progress", progress_text(names), is_heard: is_heard)
+  win(tab, city)
+  kept = if names.has(city.name) { names } else { names + [Text(city.name)] }
+  expect tab.stored(:local, "progress") == progress_text(kept)
+
+  tab.visit("/")
+  (won, unsolved) =
+    (City.all.filter(it => kept.has(it.name)), City.all.filter(it => not kept.has(it.name)))
+  expect tab.texts(css(".brief h2")) == [unsolved.first()?.title else "Auckland"]
+  expect tally(tab) == "{won.size} of 12 cities solved"
+  tab.click("Cities")
+  expect tab.texts(css(".solved span")) == won.map(it => Text(it.title))
+}
+
+test "a win that waited for room in storage doesn't remove what another tab saved meanwhile" {
+  tab = open_quiet_tab("/")
+  tab.set_storage_full(true)
+  win(tab, :auckland)
+  tab.set_storage_full(false)
+  tab.store(:local, "progress", `{"solved":["lima","rio"]}`, is_heard: each(true, false))
+  tab.click("On to Sydney")
+  win(tab, :sydney)
+  saved = tab.stored(:local, "progress") else ""
+  expect ["lima", "rio", "sydney"].all(name => saved.contains(name))
+}
