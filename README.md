@@ -26,7 +26,6 @@ SPEC.md doesn't settle these. Each gives what the page does today, and then the 
 
 - **Should a game in progress be kept?** A reload, Back or another city drops its moves without asking. They could be saved, and replayed on return.
 - **Should a finger be able to preview a step?** A tap takes the step at once, so on a touch screen the rings show only standing still. A first tap could preview, and a second one step.
-- **Should saved progress outlast a city that the page doesn't know?** One unknown name, as after a rollback of a version with more cities, shows every city as unsolved. The page could skip just that name.
 
 ## The rules
 
@@ -44,6 +43,7 @@ SPEC.md doesn't settle these. Each gives what the page does today, and then the 
 - A puzzle has exactly one player and one friend.
 - An address opens the crowd that it names, or the page says that it couldn't. One that has `city`, `party` or `crowd` but leads to no crowd opens the tour, with a notice that stays until a move is made or another crowd is opened. If it has `city`, that alone decides. Other parameters are ignored.
 - An after-party's address always opens the same crowd, even in a later version of the page.
+- Saving a win never removes a name from progress that can be read. A name that the page doesn't know is neither shown nor counted, and stays saved. Progress that can't be read at all starts afresh.
 
 ## What's proved
 
@@ -64,6 +64,8 @@ For every game:
 - Before a count, the revelers who are marked as ready are exactly those whose hats divide it.
 - The solver finds a win exactly when there is one. A hint's move keeps a win within reach, and a hint to go back names the latest unfinished position that can be won.
 
+Adding a win to the progress keeps every name that's there, marks that city as solved, and changes no other city. Reading and writing the browser's storage is only tested.
+
 Every crowd is checked before it's played: it has one player and one friend, they start on opposite sides, its solution is replayed and wins, and standing still is replayed and loses. The tour's crowds are checked as the page is built, and an after-party's at run time, as it's made. What's proved is that no `Puzzle` can exist without passing that check, that every win of one has a step in it, and that the check turns no fit crowd away.
 
 The proofs stop at the values that the rules give to the page, and say nothing of what it does with them. They're about calls that return, so they don't rule out a panic or a long wait. They take the square's edges from the code's own `Plaza.has`.
@@ -74,6 +76,7 @@ The proofs stop at the values that the rules give to the page, and say nothing o
 - That the page plays the checked crowd by these rules. After each event in a page test, its game has to be the one that its moves lead to. Long mixes of moves, undo, redo and rewind are compared with a plain timeline, along with when a hint or a blocked step is shown.
 - That the rings on the page are true of the move that's aimed at, over mixes of pointing, clicks and keys, and that the keyboard can preview whatever the pointer can.
 - What Space does. Over mixes of keys, clicks and taps, it has to do just what pressing the tabbed button does in a second tab, or else stand still, and on the pad it has to make the move that the rings showed.
+- That mixes of good, broken and missing parameters open the crowd that they name or show the notice, and that random lists of saved names are counted rightly and outlast a win.
 - The scene between a turn's first and last, and the forecast's routes, which are compared with the second version on winning and losing moves. In random games, each guest's pose during a surge has to fit what happens to them, and each stopped reveler has to have a spark.
 - That a shared after-party address keeps its crowd. Four are read back from the page, and 101 of each turnout are held to a fingerprint.
 - That making an after-party comes to an end. A packed one took a tenth of a second typically, and 0.8 seconds at worst, in 924 tries, and the slowest of four hints in each took 0.06 seconds. Making one uses a quicker search than the hints do, which may pass over a crowd that can be won.
@@ -87,11 +90,11 @@ It's all in site/src, where a file's tests and styles are beside it.
 
 | Part | Files |
 |-|-|
-| Rules | grid, crowd, surge, game, puzzle |
+| Rules | grid, crowd, surge, game, puzzle, progress |
 | Claims that have files of their own | surge_claims, stop_claims, winnable |
 | Crowds and their solutions | sketch, tour, tour_crowds, party, solver, hints |
 | What to show | scene, words, skyline |
 | State | play, venue, keys, sound |
-| Views | app, board, people, targets, forecast, controls, countdown, report, sky, clock, help |
+| Views | app, board, people, targets, forecast, controls, countdown, report, sky, clock, help, modal |
 
 It uses Stet's look, icons, dialog, shortcuts and undo. It leaves out toasts, since a hint or a broken address's notice has to stay until the player moves on, and tooltips, since anything that needs explaining has to be readable on a touch screen too.

@@ -1,5 +1,4 @@
 // Twelve cities, in the order that midnight reaches them.
-import json { Json }
 import ./puzzle { Puzzle }
 import ./tour_crowds
 
@@ -17,8 +16,6 @@ pub table City  | title: Str      | place: Str {
   new_york      | "New York"      | "Times Square"
   san_francisco | "San Francisco" | "Union Square"
 }
-
-pub City is Json
 
 pub fn City.number(self) -> Int { Int(self) + 1 }
 

@@ -1,18 +1,15 @@
 // Where the player is, which the address says, and which cities they've solved.
-import json { Json }
 import router
 import storage
 import ./party { Party, Turnout }
+import ./progress { Progress }
 import ./tour { City }
 
 pub type Venue = city(City) | party(Party)
 
-data Progress { solved: List<City> = [] }
-Progress is Json
+live saved = storage.slot("progress", Progress())
 
-live progress = storage.slot("progress", Progress {})
-
-pub live solved = @progress.value.solved
+pub live solved = City.all.filter(city => @saved.value.has(city))
 
 // With no city in the address, the tour goes on from the first one that wasn't solved when the page
 // opened.
@@ -60,5 +57,5 @@ pub fn throw_party(turnout: Turnout) {
 
 pub fn mark_solved() {
   :city(city) = @here else return
-  @progress.change(it => if not it.solved.has(city) { it.solved.push(city) })
+  @saved.change(it => it.add_win(city))
 }

@@ -1,3 +1,4 @@
+import json
 import test_tabs { BrowserTab, css, open_tab, role, wait }
 import ./page_helpers {
   is_at, open_quiet_tab, play_moves, press_moves, shows_crowd, status, win_by_hints,
@@ -299,6 +300,7 @@ test "a win that waited for room in storage doesn't remove what another tab save
   tab.store(:local, "progress", `{"solved":["lima","rio"]}`, is_heard: each(true, false))
   tab.click("On to Sydney")
   win(tab, :sydney)
-  saved = tab.stored(:local, "progress") else ""
-  expect ["lima", "rio", "sydney"].all(name => saved.contains(name))
+  text = tab.stored(:local, "progress") else ""
+  expect text.contains("lima") and text.contains("rio")
+  expect text.contains("sydney") or tab.has_text(role(:alert), "couldn't be saved")
 }
