@@ -1,4 +1,5 @@
-import test_tabs { BoundingBox, css, open_tab, role }
+import test_tabs { BoundingBox, BrowserTab, css, open_blank_tab, open_tab, role }
+import ./page_helpers { play_moves }
 
 with test_tabs
 
@@ -69,4 +70,37 @@ test "a broken address's notice is on the first screen, hides no words, and move
     tab.press("right")
     expect tab.count(role(:alert)) == 0 and tab.bounding_boxes(css(".board, .pad")) == before
   }
+}
+
+fn open_phone(address: Str, width: Int, height: Int) -> BrowserTab {
+  tab = open_blank_tab()
+  tab.add_touch_screen()
+  tab.set_reduced_motion(true)
+  tab.resize(width, height)
+  tab.visit(address)
+  tab.tap("Mute")
+  tab
+}
+
+// Whether each match is wholly on the screen, and none covers another.
+fn all_fit(tab: BrowserTab, selector: Str, window: BoundingBox) -> Bool {
+  parts = tab.bounding_boxes(css(selector))
+  for at, part in parts {
+    if not is_inside(part, window) or parts[..at].any(other => other.overlaps(part)) {
+      return false
+    }
+  }
+
+  not tab.overflows_horizontally(css("html"))
+}
+
+test "a phone held sideways shows the largest square, with its buttons and then its ending" {
+  (width, height) = each((800, 390), (667, 375))
+  tab = open_phone("/?city=san_francisco", width, height)
+  playing = ".stone, .count, .news, .pad button, .tools button"
+  expect tab.bounding_boxes(css(playing)).size == 63 + 1 + 1 + 5 + 4
+  expect all_fit(tab, playing, screen(width, height))
+  play_moves(tab, "..........")
+  expect tab.is_visible("Try again")
+  expect all_fit(tab, ".stone, .count, .result > *", screen(width, height))
 }
