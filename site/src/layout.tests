@@ -1,5 +1,7 @@
 import test_tabs { BoundingBox, BrowserTab, css, open_blank_tab, open_tab, role }
 import ./page_helpers { play_moves }
+import ./party { Turnout }
+import ./tour { City }
 
 with test_tabs
 
@@ -103,4 +105,68 @@ test "a phone held sideways shows the largest square, with its buttons and then 
   play_moves(tab, "..........")
   expect tab.is_visible("Try again")
   expect all_fit(tab, ".stone, .count, .result > *", screen(width, height))
+}
+
+// Whether all that's needed to play is on the screen, and large enough to use.
+fn can_be_played(tab: BrowserTab, window: BoundingBox) -> Bool {
+  parts = ".board, .count, .news:not(.sr-only), .pad button, .result, .tools button"
+  all_fit(tab, "{parts}, h1, nav, .brief h2, .place, [role=alert]", window)
+    and tab.bounding_boxes(css(".stone")).all(stone => stone.width >= 28.0)
+    and tab.bounding_boxes(css(".pad button, .result button, .tools button"))
+      .all(button => button.width >= 40.0 and button.height >= 30.0)
+    and not tab.overflows_horizontally(css(".desk > :not(.sr-only), .desk button"))
+}
+
+// The ticket's two, one with the browser's bars showing, and one wider than a narrow desktop
+// window.
+const sideways_sizes: List<(Int, Int)> = [(800, 390), (667, 375), (667, 331), (932, 430)]
+
+test "sideways, every crowd can be played from the first screen" {
+  set_time_limit(120s)
+  (width, height) = each(sideways_sizes)
+  tab = open_phone("/", width, height)
+  cities = City.all.map(city => "/?city={city.name}")
+  parties = Turnout.all.map(turnout => "/?party={turnout.name}&crowd=4294967295")
+  for address in cities + parties + ["/?crowd=23"] {
+    tab.visit(address)
+    expect can_be_played(tab, screen(width, height))
+  }
+}
+
+test "sideways, the longest messages and every ending fit too, and the pad keeps still" {
+  set_time_limit(120s)
+  (width, height) = each(sideways_sizes)
+  window = screen(width, height)
+  tab = open_phone("/?city=paris", width, height)
+  pad = tab.bounding_box(css(".pad"))
+  play_moves(tab, ".")
+  tab.tap("Hint")
+  tab.tap("Step left")
+  expect tab.has_text(css(".news"), "You can’t push. There’s no way")
+  expect can_be_played(tab, window) and tab.bounding_box(css(".pad")) == pad
+  expect is_inside(tab.bounding_box("Rewind to 10"), tab.bounding_box(css(".news")))
+
+  for (city, moves) in [
+    ("paris", "..."), ("auckland", ".........."), ("new_york", "v>v<>>v>>>"),
+    ("san_francisco", ">.>.v>v>>^"),
+  ] {
+    tab.visit("/?city={city}")
+    play_moves(tab, moves)
+    card = tab.bounding_box(css(".result"))
+    expect can_be_played(tab, window) and all_fit(tab, ".result > *", card)
+
+    // After a loss, a hint shares the desk with the ending.
+    tab.press("h")
+    expect can_be_played(tab, window)
+      and all_fit(tab, ".result > *", tab.bounding_box(css(".result")))
+  }
+}
+
+test "sideways, the advice and the counts are a scroll away" {
+  (width, height) = each(sideways_sizes)
+  tab = open_phone("/?city=san_francisco", width, height)
+  page = tab.bounding_box(css(".night"))
+  expect all_fit(tab, ".board, .desk, .advice, .countdown button", page)
+  tab.tap("On 7, the ones and sevens surge.")
+  expect tab.count(css(".peeked")) == 1
 }
