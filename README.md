@@ -43,6 +43,7 @@ SPEC.md doesn't settle these. Each gives what the page does today, and then the 
 - A puzzle has exactly one player and one friend.
 - An address opens the crowd that it names, or the page says that it couldn't. One that has `city`, `party` or `crowd` but leads to no crowd opens the tour, with a notice that stays until a move is made or another crowd is opened. If it has `city`, that alone decides. Other parameters are ignored.
 - An after-party's address always opens the same crowd, even in a later version of the page.
+- On a phone held sideways, the whole square, the count, the status line, the pad and the tools are on the first screen, and so are an ending and its button. The advice and the list of counts are below them. That's the layout of any window that's wider than it's tall, and is under 1000 pixels wide and 500 high.
 - Saving a win never removes a name from progress that can be read. A name that the page doesn't know is neither shown nor counted, and stays saved. Progress that can't be read at all starts afresh.
 
 ## What's proved
@@ -80,7 +81,7 @@ The proofs stop at the values that the rules give to the page, and say nothing o
 - The scene between a turn's first and last, and the forecast's routes, which are compared with the second version on winning and losing moves. In random games, each guest's pose during a surge has to fit what happens to them, and each stopped reveler has to have a spark.
 - That a shared after-party address keeps its crowd. Four are read back from the page, and 101 of each turnout are held to a fingerprint.
 - That making an after-party comes to an end. A packed one took a tenth of a second typically, and 0.8 seconds at worst, in 924 tries, and the slowest of four hints in each took 0.06 seconds. Making one uses a quicker search than the hints do, which may pass over a crowd that can be won.
-- The page itself: what it draws and says, including each ending's words and each arrow, its addresses and saved progress, and its layout at ten widths from 320 to 1920 pixels. The tests win all twelve cities through its buttons.
+- The page itself: what it draws and says, including each ending's words and each arrow, its addresses and saved progress, its layout at ten widths from 320 to 1920 pixels, and what's on the first screen of a sideways phone at four sizes. The tests win all twelve cities through its buttons.
 
 No test listens to the sound, or looks at the colors or the skylines.
 

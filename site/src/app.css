@@ -54,7 +54,7 @@ main {
 .desk { grid-area: desk; display: grid; gap: 12px; align-content: start; align-items: center }
 .key-note { margin: 0; color: var(--dim); font-size: 0.8rem; text-align: center }
 
-@media (width < 900px) {
+@media (width < 900px), (width < 1000px) and (height < 500px) and (orientation: landscape) {
   .night { grid-template-rows: 140px 1fr; height: auto; min-height: 100dvh }
   main {
     grid-template: "brief" "counts" "stage" "desk" 1fr / minmax(0, 1fr);
@@ -75,4 +75,35 @@ main {
   .advice { grid-column: 1 / -1 }
   .stage :global(svg) { height: auto; max-height: 90dvh }
   .desk { grid-template-columns: 3fr 2fr; gap: 10px }
+}
+
+/* On a phone held sideways, the sky and main's first two rows fill the screen. */
+@media (width < 1000px) and (height < 500px) and (orientation: landscape) {
+  .night { grid-template-rows: 56px 1fr }
+  header { padding-top: 8px }
+  h1 { font-size: 1.1rem; line-height: 22px }
+  .goal { max-width: calc(50vw - 44px); font-size: 0.75rem }
+  .detour {
+    place-self: center end;
+    width: min(50vw - 150px, 200px);
+    margin: 0 116px 0 0;
+    padding: 3px 6px;
+    font-size: 0.75rem;
+  }
+  main {
+    grid-template:
+      "stage title" 32px
+      "stage desk" max(100svh - 56px - 32px - 18px, 220px)
+      "counts counts" auto
+      "advice advice" 1fr / minmax(0, 1fr) clamp(250px, 40vw, 340px);
+    gap: 6px 10px;
+    max-width: none;
+    padding: 6px 8px 16px;
+  }
+  .brief { display: contents }
+  .brief h2 { grid-area: title; align-self: start; font-size: 1.1rem }
+  .place { grid-area: title; align-self: end; line-height: 1.2 }
+  .advice { grid-area: advice }
+  .stage :global(svg) { height: 100%; max-height: none }
+  .desk { display: flex; flex-direction: column; align-items: stretch; gap: 4px }
 }

@@ -35,3 +35,10 @@ button { touch-action: manipulation }
 @media (width < 900px) {
   .tools { grid-template-columns: 1fr 1fr }
 }
+
+@media (width < 1000px) and (height < 500px) and (orientation: landscape) {
+  .pad { flex: 1; grid-template-rows: repeat(3, minmax(0, 50px)); gap: 4px; align-content: center; min-height: 0 }
+  .pad button { min-height: 0; font-size: 1rem; line-height: 1 }
+  .tools { grid-template-columns: repeat(4, 1fr) }
+  .tools button { gap: 2px; height: 40px; min-height: 0; font-size: 0.8rem; line-height: 1 }
+}

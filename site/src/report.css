@@ -8,7 +8,14 @@
 .won { border-color: var(--gold); box-shadow: 0 0 36px #ffc93c33 }
 .won h2 { color: var(--gold) }
 
-@media (width < 900px) {
+@media (width < 900px), (width < 1000px) and (height < 500px) and (orientation: landscape) {
   .news { min-height: 3.4rem; padding: 4px 12px }
   .result h2 { font-size: 1.3rem }
+}
+
+@media (width < 1000px) and (height < 500px) and (orientation: landscape) {
+  .news { flex: none; min-height: 3.6rem; padding: 2px 10px; font-size: 0.8rem; line-height: 1.3 }
+  .result { flex: 1; gap: 4px; align-content: space-evenly; padding: 4px 10px }
+  .result h2 { font-size: 1.2rem }
+  .result p { font-size: 0.8rem; line-height: 1.3 }
 }

@@ -37,6 +37,11 @@
 }
 @keyframes fall { to { transform: translate(40px, 105vh) rotate3d(1, 2, 1, 900deg) } }
 
+/* The sky is only a strip here, so the dial takes all of its height. */
+@media (width < 1000px) and (height < 500px) and (orientation: landscape) {
+  .tower { scale: 1.35 }
+}
+
 @media (prefers-reduced-motion: reduce) {
   .count, .firework { animation: none; opacity: 1 }
   .confetti { display: none }

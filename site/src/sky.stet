@@ -36,7 +36,7 @@ pub view Sky(city: City, count: Int, is_celebrating: Bool) {
 }
 
 view Dial(count: Int) {
-  <g transform="translate(0 -84)">
+  <g class="tower" transform="translate(0 -84)">
     <path class="mast" d="M -16 84 L -6 50 H 6 L 16 84 Z"/>
     <circle class="dial" r="61"/>
     for second in 0..first_count {
