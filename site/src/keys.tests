@@ -1,5 +1,5 @@
 import random
-import test_tabs { BrowserTab, css, open_tab, wait }
+import test_tabs { BrowserTab, css, open_blank_tab, open_tab, wait }
 import ./page_helpers { current_count, is_at, open_quiet_tab, play_moves, press_moves, tab_to }
 
 with test_tabs
@@ -80,6 +80,15 @@ test "a Space that's held down does one thing, wherever the focus is or goes" {
   tab.key_repeat("space")
   tab.key_up("space")
   expect current_count(tab) == count - 1
+}
+
+test "a Space straight after a tap doesn't press the tapped button again" {
+  tab = open_blank_tab()
+  tab.add_touch_screen()
+  tab.visit("/")
+  tab.tap("Mute")
+  play_moves(tab, ".")
+  expect current_count(tab) == 9 and tab.is_visible("Unmute")
 }
 
 test "a Tab counts before it's let go" {
