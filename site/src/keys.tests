@@ -91,6 +91,22 @@ test "a Space straight after a tap doesn't press the tapped button again" {
   expect current_count(tab) == 9 and tab.is_visible("Unmute")
 }
 
+test "nor does Space press any other button that's still down" {
+  set_time_limit(120s)
+  tab = open_blank_tab()
+  tab.add_touch_screen()
+  for label in ["Step right", "Stand still", "Undo", "Restart", "Hint", "Go back to 10", "Cities"] {
+    tab.visit("/")
+    play_moves(tab, "^")
+    tab.hover(label)
+    tab.pointer_down()
+    play_moves(tab, ".")
+    expect tab.texts(css(".past small")) == ["Step up", "Stand still"]
+    expect tab.count(css("dialog, .hinted")) == 0
+    tab.pointer_up()
+  }
+}
+
 test "a Tab counts before it's let go" {
   tab = open_quiet_tab("/")
   tab.focus("Step left")
