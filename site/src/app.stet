@@ -19,6 +19,7 @@ view Page() {
   <div
     class="night dark"
     on.keydown={keys.press(event)}
+    on.keyup={keys.release(event)}
     on.pointerdown={keys.stop_tabbing()}
     on.focusin={keys.hear_focus(event, none)}
   >

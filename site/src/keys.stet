@@ -26,6 +26,9 @@ var has_tabbed = false
 // focus but stays here, so one Space too many on Undo doesn't stand still and lose the redos.
 var focused_order: Order? = none
 
+// Whether the Space that's down has been used as a command, and so mustn't press a button too.
+var is_space_spent = false
+
 // Space gives this order, and the forecast shows it if it's a move.
 pub live tabbed_order = if @has_tabbed { @focused_order } else { none }
 
@@ -66,7 +69,13 @@ pub fn press(event: KeyEvent) {
 
   // A key that's held a moment too long would use up the whole countdown.
   if event.repeat and command is :move(_) { return }
+  if is_space { @is_space_spent = true }
   obey(if is_space { @tabbed_order else command } else { command })
+}
+
+// As Space comes up, the browser presses a focused button that's down, as one is just after a tap.
+pub fn release(event: KeyEvent) {
+  if event.key == " " and replace(edit @is_space_spent, false) { event.prevent_default() }
 }
 
 pub fn obey(order: Order) {
