@@ -17,6 +17,7 @@ It's written in Stet, whose pages are experimental, and has only been tried in C
 
     stet run --watch    # serves it, and prints its address
     stet test           # runs the tests, some of them in Chromium
+    stet test --scripts # also runs those in test/, on the built site
     stet prove          # proves the claims
     stet release        # writes the site to site/dist
 
@@ -82,12 +83,13 @@ The proofs stop at the values that the rules give to the page, and say nothing o
 - That a shared after-party address keeps its crowd. Four are read back from the page, and 101 of each turnout are held to a fingerprint.
 - That making an after-party comes to an end. A packed one took a tenth of a second typically, and 0.8 seconds at worst, in 924 tries, and the slowest of four hints in each took 0.06 seconds. Making one uses a quicker search than the hints do, which may pass over a crowd that can be won.
 - The page itself: what it draws and says, including each ending's words and each arrow, its addresses and saved progress, its layout at ten widths from 320 to 1920 pixels, and what's on the first screen of a sideways phone at four sizes. The tests win all twelve cities through its buttons.
+- That muted means silent. test/sound.mjs hears every note that the built page starts: none in a muted win or loss, and otherwise one on each count and then Auld Lang Syne.
 
-No test listens to the sound, or looks at the colors or the skylines.
+No test looks at the colors or the skylines.
 
 ## The code
 
-It's all in site/src, where a file's tests and styles are beside it.
+It's all in site/src, where a file's tests and styles are beside it. A page test can't hear a note or see a pixel, so those tests are Node scripts in test/.
 
 | Part | Files |
 |-|-|

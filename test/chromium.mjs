@@ -1,0 +1,113 @@
+// Opens the built site in Chromium, for what a page test can't see or hear.
+import { spawn } from "node:child_process"
+import { once } from "node:events"
+import { mkdtemp, readFile, rm } from "node:fs/promises"
+import { createServer } from "node:http"
+import { tmpdir } from "node:os"
+import { extname, join } from "node:path"
+import { setTimeout as sleep } from "node:timers/promises"
+
+const types = { ".html": "text/html", ".js": "text/javascript", ".svg": "image/svg+xml" }
+const keys = { ">": "ArrowRight", v: "ArrowDown", ".": " " }
+
+export async function until(condition) {
+  const deadline = Date.now() + 60_000
+  while (!(await condition())) {
+    if (Date.now() > deadline) throw new Error(`this never came true: ${condition}`)
+    await sleep(50)
+  }
+}
+
+// Gives `steps` a function that opens an address in a tab with storage of its own.
+export async function withChromium(steps) {
+  const server = await serveSite()
+  const profile = await mkdtemp(join(tmpdir(), "midnight-"))
+  const flags = [
+    "--headless",
+    "--mute-audio",
+    "--remote-debugging-pipe",
+    "--disable-background-networking",
+    "--disable-background-timer-throttling",
+    "--force-prefers-reduced-motion",
+    `--user-data-dir=${profile}`,
+  ]
+  if (process.env.STET_NO_BROWSER_SANDBOX) flags.push("--no-sandbox")
+  const program = process.env.CHROME_PATH ?? process.env.CHROME ?? "chromium"
+  const stdio = ["ignore", "ignore", "ignore", "pipe", "pipe"]
+  const chromium = spawn(program, flags, { stdio, timeout: 300_000 })
+  const exit = once(chromium, "exit")
+  const send = connect(chromium)
+  try {
+    const origin = `http://127.0.0.1:${server.address().port}`
+    await steps(address => openTab(send, origin + address))
+  } finally {
+    send("Browser.close").catch(() => {})
+    await exit
+    server.close()
+    await rm(profile, { recursive: true, force: true, maxRetries: 10 })
+  }
+}
+
+async function serveSite() {
+  const server = createServer((request, response) => {
+    const path = new URL(request.url, "http://site").pathname.replace(/\/$/, "/index.html")
+    readFile(join(process.env.SITE, path)).then(
+      body => response.writeHead(200, { "content-type": types[extname(path)] ?? "" }).end(body),
+      () => response.writeHead(404).end(),
+    )
+  })
+
+  await once(server.listen(0, "127.0.0.1"), "listening")
+  return server
+}
+
+// On these pipes, each message of the DevTools protocol ends with a zero byte.
+function connect(chromium) {
+  const waiting = new Map()
+  let unread = ""
+  let lastId = 0
+  chromium.stdio[4].setEncoding("utf8").on("data", text => {
+    const messages = (unread + text).split("\0")
+    unread = messages.pop()
+    for (const reply of messages.map(message => JSON.parse(message))) waiting.get(reply.id)?.(reply)
+  })
+
+  chromium.on("exit", () => waiting.forEach(answer => answer({ error: { message: "Chromium has gone" } })))
+  return async (method, params = {}, sessionId) => {
+    const id = ++lastId
+    chromium.stdio[3].write(JSON.stringify({ id, method, params, sessionId }) + "\0")
+    const reply = await new Promise(answer => waiting.set(id, answer))
+    if (reply.error) throw new Error(`${method}: ${reply.error.message}`)
+    return reply.result
+  }
+}
+
+async function openTab(sendToBrowser, url) {
+  const { browserContextId } = await sendToBrowser("Target.createBrowserContext")
+  const { targetId } = await sendToBrowser("Target.createTarget", { url: "about:blank", browserContextId })
+  const { sessionId } = await sendToBrowser("Target.attachToTarget", { targetId, flatten: true })
+  const send = (method, params) => sendToBrowser(method, params, sessionId)
+  const tab = {
+    // Calls a function in the page. Its arguments and result go as JSON.
+    async run(code, ...args) {
+      const expression = `(${code})(...${JSON.stringify(args)})`
+      const reply = await send("Runtime.evaluate", { expression, awaitPromise: true, returnByValue: true })
+      if (reply.exceptionDetails) throw new Error(reply.exceptionDetails.exception.description)
+      return reply.result.value
+    },
+
+    waitFor: selector => until(() => tab.run(it => document.querySelector(it) !== null, selector)),
+
+    // Presses the keys for moves such as ">>v.".
+    async play(moves) {
+      for (const move of moves) {
+        for (const type of ["keyDown", "keyUp"]) await send("Input.dispatchKeyEvent", { type, key: keys[move] })
+      }
+    },
+  }
+
+  await send("Emulation.setDeviceMetricsOverride", { width: 1280, height: 800, deviceScaleFactor: 1, mobile: false })
+  await send("Page.navigate", { url })
+  await tab.waitFor(".target")
+  return tab
+}
