@@ -84,8 +84,9 @@ The proofs stop at the values that the rules give to the page, and say nothing o
 - That making an after-party comes to an end. A packed one took a tenth of a second typically, and 0.8 seconds at worst, in 924 tries, and the slowest of four hints in each took 0.06 seconds. Making one uses a quicker search than the hints do, which may pass over a crowd that can be won.
 - The page itself: what it draws and says, including each ending's words and each arrow, its addresses and saved progress, its layout at ten widths from 320 to 1920 pixels, and what's on the first screen of a sideways phone at four sizes. The tests win all twelve cities through its buttons.
 - That muted means silent. test/sound.mjs hears every note that the built page starts: none in a muted win or loss, and otherwise one on each count and then Auld Lang Syne.
+- That a player can see who steps next. test/looks.mjs reads the built page's pixels: just the twos are lit at Auckland's start, and every hat's number stands out at San Francisco's.
 
-No test looks at the colors or the skylines.
+No test looks at the other colors or the skylines, or at the notes of a loss.
 
 ## The code
 

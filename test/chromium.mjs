@@ -104,10 +104,28 @@ async function openTab(sendToBrowser, url) {
         for (const type of ["keyDown", "keyUp"]) await send("Input.dispatchKeyEvent", { type, key: keys[move] })
       }
     },
+
+    // The color on the screen, as [red, green, blue], at each [x, y] in the board's own units.
+    async colorsAt(points) {
+      const { data } = await send("Page.captureScreenshot")
+      return tab.run(readPixels, data, points)
+    },
   }
 
-  await send("Emulation.setDeviceMetricsOverride", { width: 1280, height: 800, deviceScaleFactor: 1, mobile: false })
+  await send("Emulation.setDeviceMetricsOverride", { width: 1280, height: 800, deviceScaleFactor: 2, mobile: false })
   await send("Page.navigate", { url })
   await tab.waitFor(".target")
   return tab
+}
+
+// This runs in the page.
+async function readPixels(png, points) {
+  const picture = await createImageBitmap(new Blob([Uint8Array.from(atob(png), it => it.charCodeAt(0))]))
+  const pen = new OffscreenCanvas(picture.width, picture.height).getContext("2d")
+  pen.drawImage(picture, 0, 0)
+  const toScreen = document.querySelector(".stage .board").getScreenCTM()
+  return points.map(([x, y]) => {
+    const at = new DOMPoint(x, y).matrixTransform(toScreen)
+    return [...pen.getImageData(at.x * devicePixelRatio, at.y * devicePixelRatio, 1, 1).data.slice(0, 3)]
+  })
 }
