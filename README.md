@@ -85,6 +85,7 @@ The proofs stop at the values that the rules give to the page, and say nothing o
 - The page itself: what it draws and says, including each ending's words and each arrow, its addresses and saved progress, its layout at ten widths from 320 to 1920 pixels, and what's on the first screen of a sideways phone at four sizes. The tests win all twelve cities through its buttons.
 - That muted means silent. test/sound.mjs hears every note that the built page starts: none in a muted win or loss, and otherwise one on each count and then Auld Lang Syne.
 - That a player can see who steps next. test/looks.mjs reads the built page's pixels: just the twos are lit at Auckland's start, and every hat's number stands out at San Francisco's.
+- That a player can see the forecast. The same script finds your ring in Auckland, and Robin's cross in Paris in another color.
 
 No test looks at the other colors or the skylines, or at the notes of a loss.
 

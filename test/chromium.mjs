@@ -72,7 +72,8 @@ function connect(chromium) {
     for (const reply of messages.map(message => JSON.parse(message))) waiting.get(reply.id)?.(reply)
   })
 
-  chromium.on("exit", () => waiting.forEach(answer => answer({ error: { message: "Chromium has gone" } })))
+  const gone = { error: { message: "Chromium has gone" } }
+  chromium.on("exit", () => waiting.forEach(answer => answer(gone)))
   return async (method, params = {}, sessionId) => {
     const id = ++lastId
     chromium.stdio[3].write(JSON.stringify({ id, method, params, sessionId }) + "\0")
@@ -84,14 +85,16 @@ function connect(chromium) {
 
 async function openTab(sendToBrowser, url) {
   const { browserContextId } = await sendToBrowser("Target.createBrowserContext")
-  const { targetId } = await sendToBrowser("Target.createTarget", { url: "about:blank", browserContextId })
+  const blank = { url: "about:blank", browserContextId }
+  const { targetId } = await sendToBrowser("Target.createTarget", blank)
   const { sessionId } = await sendToBrowser("Target.attachToTarget", { targetId, flatten: true })
   const send = (method, params) => sendToBrowser(method, params, sessionId)
   const tab = {
     // Calls a function in the page. Its arguments and result go as JSON.
     async run(code, ...args) {
       const expression = `(${code})(...${JSON.stringify(args)})`
-      const reply = await send("Runtime.evaluate", { expression, awaitPromise: true, returnByValue: true })
+      const options = { expression, awaitPromise: true, returnByValue: true }
+      const reply = await send("Runtime.evaluate", options)
       if (reply.exceptionDetails) throw new Error(reply.exceptionDetails.exception.description)
       return reply.result.value
     },
@@ -101,7 +104,8 @@ async function openTab(sendToBrowser, url) {
     // Presses the keys for moves such as ">>v.".
     async play(moves) {
       for (const move of moves) {
-        for (const type of ["keyDown", "keyUp"]) await send("Input.dispatchKeyEvent", { type, key: keys[move] })
+        await send("Input.dispatchKeyEvent", { type: "keyDown", key: keys[move] })
+        await send("Input.dispatchKeyEvent", { type: "keyUp", key: keys[move] })
       }
     },
 
@@ -112,7 +116,8 @@ async function openTab(sendToBrowser, url) {
     },
   }
 
-  await send("Emulation.setDeviceMetricsOverride", { width: 1280, height: 800, deviceScaleFactor: 2, mobile: false })
+  const screen = { width: 1280, height: 800, deviceScaleFactor: 2, mobile: false }
+  await send("Emulation.setDeviceMetricsOverride", screen)
   await send("Page.navigate", { url })
   await tab.waitFor(".target")
   return tab
@@ -120,12 +125,14 @@ async function openTab(sendToBrowser, url) {
 
 // This runs in the page.
 async function readPixels(png, points) {
-  const picture = await createImageBitmap(new Blob([Uint8Array.from(atob(png), it => it.charCodeAt(0))]))
+  const bytes = Uint8Array.from(atob(png), it => it.charCodeAt(0))
+  const picture = await createImageBitmap(new Blob([bytes]))
   const pen = new OffscreenCanvas(picture.width, picture.height).getContext("2d")
   pen.drawImage(picture, 0, 0)
   const toScreen = document.querySelector(".stage .board").getScreenCTM()
   return points.map(([x, y]) => {
     const at = new DOMPoint(x, y).matrixTransform(toScreen)
-    return [...pen.getImageData(at.x * devicePixelRatio, at.y * devicePixelRatio, 1, 1).data.slice(0, 3)]
+    const pixel = pen.getImageData(at.x * devicePixelRatio, at.y * devicePixelRatio, 1, 1)
+    return [...pixel.data.slice(0, 3)]
   })
 }

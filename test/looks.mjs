@@ -40,7 +40,7 @@ async function revelersIn(tab) {
 
 async function checkWhoIsLit(tab) {
   const revelers = await revelersIn(tab)
-  assert.deepEqual(revelers.map(it => it.hat === 2).sort(), [...Array(6).fill(false), ...Array(6).fill(true)])
+  assert.deepEqual([revelers.length, revelers.filter(it => it.hat === 2).length], [12, 6])
 
   // The light is brightest at a spot's edge. Auckland's column 3, row 3 is bare paving.
   const spots = [{ column: 3, row: 3 }, ...revelers]
@@ -64,11 +64,38 @@ async function checkHatNumbers(tab) {
   for (const { label } of revelers) {
     const [felt, ...crown] = colors.splice(0, hatPoints.length)
     const inked = crown.filter(color => contrast(color, felt) >= 4.5).length / crown.length
-    assert.ok(0.1 < inked && inked < 0.7, `${label} has ink that can be read on ${inked} of its crown`)
+    assert.ok(0.1 < inked && inked < 0.7, `${label} has clear ink on ${inked} of its crown`)
   }
+}
+
+// The forecast's color along an outline, half of which has to stand out from what's behind it.
+async function markColor(tab, name, outline) {
+  await settle(tab)
+  const shown = await tab.colorsAt(outline)
+  await tab.run(() => { document.querySelector(".forecast").style.display = "none" })
+  const behind = await tab.colorsAt(outline)
+  const marked = shown.filter((color, at) => contrast(color, behind[at]) >= 3)
+  const share = marked.length / outline.length
+  assert.ok(share >= 0.5, `${name} shows along ${share} of its outline`)
+  return marked.sort((a, b) => luminance(a) - luminance(b))[Math.floor(marked.length / 2)]
+}
+
+async function checkForecast(auckland, paris) {
+  await auckland.play(">>v.")
+  const circle = range(0, 63).map(at => near(5, 3, 43 * Math.cos(at / 10), 43 * Math.sin(at / 10)))
+  const ring = await markColor(auckland, "your ring", circle)
+
+  // Paris has eight columns, and its curb begins 50 units from the middle of the last.
+  await paris.play("..")
+  const diagonals = range(-12, 13).flatMap(at => [at, -at].map(down => near(8, 3, 50 + at, down)))
+  const cross = await markColor(paris, "Robin's cross", diagonals)
+
+  const difference = Math.hypot(...ring.map((it, channel) => it - cross[channel]))
+  assert.ok(difference >= 80, `your ring (${ring}) and Robin's cross (${cross}) look alike`)
 }
 
 await withChromium(async open => {
   await checkWhoIsLit(await open("/?city=auckland"))
   await checkHatNumbers(await open("/?city=san_francisco"))
+  await checkForecast(await open("/?city=auckland"), await open("/?city=paris"))
 })
