@@ -21,16 +21,9 @@ It's written in Stet, whose pages are experimental, and has only been tried in C
     stet prove          # proves the claims
     stet release        # writes the site to site/dist
 
-## Questions for the owner
-
-SPEC.md doesn't settle these. Each gives what the page does today, and then the alternative.
-
-- **Should a game in progress be kept?** A reload, Back or another city drops its moves without asking. They could be saved, and replayed on return.
-- **Should a finger be able to preview a step?** A tap takes the step at once, so on a touch screen the rings show only standing still. A first tap could preview, and a second one step.
-
 ## The rules
 
-[SPEC.md](SPEC.md) gives four: a reveler steps unaided exactly on the multiples of their hat, opposing pushes cancel, nobody shares a square, and every crowd has a checked solution while standing still never wins. It leaves these open, so they were decided here.
+[SPEC.md](SPEC.md) gives four: a reveler steps unaided exactly on the multiples of their hat, opposing pushes cancel, nobody shares a square, and every crowd has a checked solution while standing still never wins. These settle what it leaves open.
 
 - You always move the same friend, and Robin moves only when pushed. You may stand still, and you can't push or walk out of the square. The clock waits for you.
 - A count has two beats: those facing left or right go first, and then those facing up or down. So revelers whose paths cross both get their step.
@@ -40,10 +33,12 @@ SPEC.md doesn't settle these. Each gives what the page does today, and then the 
 - One press of Space does one thing at most. It presses a button that the keyboard has tabbed to, and otherwise stands still. After an arrow key, a click or a tap, it stands still until the next Tab. The focus that an ending gives to its own button isn't tabbing, so one Space too many never skips an ending.
 - If the button that was tabbed to has gone gray, as Undo does at 10, Space does nothing. If it has gone altogether, as Try again does, Space stands still.
 - On a pad button that's been tabbed to, the rings forecast the move that Space would make, wherever the pointer is.
+- A tap takes its step at once, with no preview, since Undo is free.
+- A reload, Back or another crowd drops the game in progress, without asking. Going between two addresses of the same crowd doesn't.
 - A hint stays until the position changes.
 - A puzzle has exactly one player and one friend.
 - An address opens the crowd that it names, or the page says that it couldn't. One that has `city`, `party` or `crowd` but leads to no crowd opens the tour, with a notice that stays until a move is made or another crowd is opened. If it has `city`, that alone decides. Other parameters are ignored.
-- An after-party's address always opens the same crowd, even in a later version of the page.
+- An after-party's address always opens the same crowd, even in a later version of the page. So a new way of making crowds would need a new kind of address.
 - On a phone held sideways, the whole square, the count, the status line, the pad and the tools are on the first screen, and so are an ending and its button. The advice and the list of counts are below them. That's the layout of any window that's wider than it's tall, and is under 1000 pixels wide and 500 high.
 - Saving a win never removes a name from progress that can be read. A name that the page doesn't know is neither shown nor counted, and stays saved. Progress that can't be read at all starts afresh.
 
