@@ -2,7 +2,7 @@
 
 A puzzle in a web page. You and Robin are on opposite sides of a packed square, with ten seconds left in the year. Before each number is called you may take a step. Then every reveler whose hat number divides the count steps forward, and pushes anyone ahead. Use their shoves to be beside Robin at midnight.
 
-A tour of twelve cities follows midnight west, and teaches one trick at a time. After-parties make a new crowd whenever you like, and their addresses can be shared. The browser remembers which cities you've solved, but not a game in progress.
+A tour of twelve cities follows midnight west, and teaches one trick at a time. After-parties make a new crowd whenever you like, and their addresses can be shared. You can also make a crowd of your own, learn at once how hard it is, and send it to a friend. The browser remembers which cities you've solved and the crowd that you're making, but not a game in progress.
 
 | To | Press | Or click |
 |-|-|-|
@@ -34,13 +34,34 @@ It's written in Stet, whose pages are experimental, and has only been tried in C
 - If the button that was tabbed to has gone gray, as Undo does at 10, Space does nothing. If it has gone altogether, as Try again does, Space stands still.
 - On a pad button that's been tabbed to, the rings forecast the move that Space would make, wherever the pointer is.
 - A tap takes its step at once, with no preview, since Undo is free.
-- A reload, Back or another crowd drops the game in progress, without asking. Going between two addresses of the same crowd doesn't.
+- A reload, Back, the editor or another crowd drops the game in progress, without asking. Going between two addresses of the same city or party doesn't.
 - A hint stays until the position changes.
 - A puzzle has exactly one player and one friend.
-- An address opens the crowd that it names, or the page says that it couldn't. One that has `city`, `party` or `crowd` but leads to no crowd opens the tour, with a notice that stays until a move is made or another crowd is opened. If it has `city`, that alone decides. Other parameters are ignored.
+- An address opens the crowd that it names, or the page says that it couldn't. One that has `city`, `own`, `party` or `crowd` but leads to no crowd opens the tour, with a notice that stays until a move is made or another crowd is opened. If it has `city`, that alone decides, and otherwise `own` alone does. `?editor` opens the editor, unless the address has one of those four. Other parameters are ignored.
 - An after-party's address always opens the same crowd, even in a later version of the page. So a new way of making crowds would need a new kind of address.
 - On a phone held sideways, the whole square, the count, the status line, the pad and the tools are on the first screen, and so are an ending and its button. The advice and the list of counts are below them. That's the layout of any window that's wider than it's tall, and is under 1000 pixels wide and 500 high.
 - Saving a win never removes a name from progress that can be read. A name that the page doesn't know is neither shown nor counted, and stays saved. Progress that can't be read at all starts afresh.
+
+### A crowd of your own
+
+These three must always hold:
+
+- The verdict is exactly true of the crowd on the screen.
+- A copied link opens exactly the crowd that was drawn, for anyone and for good, and every crowd that can be played can be won.
+- Only your edits change your draft. Playing, or opening someone's link, never does.
+
+And these are the editor's rules:
+
+- "Make a crowd", in the Cities dialog, opens your draft. The first is 7 columns by 5 rows, with only You and Robin, in row 3. "Edit this crowd" puts the start of the crowd that you're playing in place of your draft, as one edit.
+- You pick a brush, and then spots. A reveler replaces any reveler on the spot, and a friend can't be covered or erased. You move only to a free spot in the first column, and Robin only to one in the last.
+- The square has 5 to 9 columns and 3 to 7 rows. A row comes or goes at the bottom, and a column just left of Robin's. Its revelers go with it, and a row with a friend in it can't be removed.
+- A refused edit says why, and that includes a size beyond the limits. Neither it nor one that changes nothing counts as an edit, so neither costs a Redo.
+- Undo and Redo go through all of this visit's edits, even after playing. A reload keeps the draft and drops its history. A saved draft that can't be read starts afresh, and costs no solved city.
+- A browser's tabs share one draft. An edit in one drops the others' histories, so that their Undo can't erase it.
+- The verdict says how many sequences of ten allowed moves win. If none does, it gives the fewest steps short of any ending at midnight, or else says that one of you is always swept out. It's worked out with each edit, so it's never late.
+- Play and Copy link can be pressed only while there's a way to win. Play opens the crowd as a "Private party", at its own address, and Back returns to the editor. Winning one solves no city, even if it's a city's crowd.
+- Private parties and after-parties have Copy link too. It copies the crowd's whole address, without any other parameters, or shows it to copy by hand if the browser refuses.
+- An address such as `/?own=5x3-eee3de-PeeeF-10reeee` has the columns by the rows, and then each row from the top. `e` is an empty spot, `P` is You, `F` is Robin, and a reveler is a hat and `l`, `r`, `u` or `d`. Any other spelling, a crowd that the editor couldn't make, or one with no way to win, leads to no crowd.
 
 ## What's proved
 
