@@ -5,11 +5,22 @@ import ./grid { Axis, Direction, Spot }
 
 pub data Beat { count: Int, axis: Axis }
 
+// Whether this spot is a reveler's own, or is straight ahead of them.
+fn is_in_path(guest: Guest, spot: Spot) -> Bool {
+  :reveler(_, facing) = guest.role else return false
+  match facing {
+    :left => spot.y == guest.spot.y and spot.x <= guest.spot.x
+    :right => spot.y == guest.spot.y and spot.x >= guest.spot.x
+    :up => spot.x == guest.spot.x and spot.y <= guest.spot.y
+    :down => spot.x == guest.spot.x and spot.y >= guest.spot.y
+  }
+}
+
 // Whether a push in this direction reaches this spot. It starts at a reveler whose count it is, and
 // passes along an unbroken line of guests until it meets one who pushes back.
 pub fn is_pushed(crowd: Crowd, count: Int, spot: Spot, direction: Direction) -> Bool {
   claim if result {
-    any guest in crowd.guests { guest.stride(count) == direction }
+    any guest in crowd.guests { guest.stride(count) == direction and is_in_path(guest, spot) }
   }
 
   claim terminates
@@ -80,7 +91,18 @@ pub fn after_beat(crowd: Crowd, beat: Beat) -> Crowd {
     result == crowd
   }
 
-  moved = crowd.guests.map(guest => Guest { ..guest, spot: landing(crowd, beat, guest.spot) })
+  // Searches spend most of their time here, and most guests are in no pusher's path.
+  pushers = crowd.guests.filter(guest => guest.stride(beat.count)?.axis == beat.axis)
+  moved = crowd.guests.map(guest => {
+    is_in_a_path = pushers.any(pusher => is_in_path(pusher, guest.spot))
+    Guest {
+      ..guest,
+      spot: if is_in_a_path { landing(crowd, beat, guest.spot) } else { guest.spot },
+    }
+  })
+
+  prove moved
+    == crowd.guests.map(guest => Guest { ..guest, spot: landing(crowd, beat, guest.spot) })
   prove every one in crowd.guests {
     every other in crowd.guests {
       if one.spot != other.spot {
