@@ -48,6 +48,30 @@ pub fn ending(cells: Cells, counts_left: Int) -> Ending? {
   if spots_between == 0 { :together } else { :apart(spots_between) }
 }
 
+// How many sequences of moves lead to each ending. It plays all games at once, a count at a time.
+pub fn endings(start: Cells) -> Map<Ending, Int> {
+  moves: List<Move> = [:step(:up), :step(:down), :stay, :step(:left), :step(:right)]
+  var found = Map<Ending, Int>(), games = Map<Cells, Int>()
+  games[start] = 1
+  for count in reverse 1..=10 {
+    var later = Map<Cells, Int>()
+    for cells, ways in games {
+      for stepped in moves.filter_map(move => after_move(cells, move)) {
+        after = after_count(stepped, count)
+        if ending(after, count - 1) is some(end) {
+          found.get_or_insert(end, 0) += ways
+        } else {
+          later.get_or_insert(after, 0) += ways
+        }
+      }
+    }
+
+    games = later
+  }
+
+  found
+}
+
 // The column and row of the first guest with this role.
 pub fn find(cells: Cells, role: Role) -> (Int, Int)? {
   for y, row in cells {

@@ -1,6 +1,7 @@
 // What the page says about a game.
 import ./crowd { Crowd }
 import ./game { Ending, Move }
+import ./verdict { Verdict }
 
 const plurals: List<Text> = [
   "ones", "twos", "threes", "fours", "fives", "sixes", "sevens", "eights", "nines", "tens",
@@ -34,5 +35,13 @@ pub fn story(ending: Ending) -> Text {
       "The clock struck with you {steps.with_noun("step", "steps")} short of Robin’s side."
     :player_swept_out => "The crowd carried you out of the square."
     :friend_swept_out => "The crowd carried Robin out of the square."
+  }
+}
+
+pub fn finding(verdict: Verdict) -> Text {
+  match verdict {
+    :ways(count) => "{count.with_noun("way", "ways")} to win."
+    :short(steps) => "No way to Robin. At best you end {steps.with_noun("step", "steps")} short."
+    :swept_out => "No way to Robin. One of you is always swept out."
   }
 }

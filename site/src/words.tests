@@ -15,3 +15,10 @@ test "only a miss by one step is so close" {
   expect headline(:apart(1)) == "So close!"
   expect headline(:apart(2)) == "Midnight, alone"
 }
+
+test "each verdict has its words" {
+  expect finding(:ways(23_622)) == "23,622 ways to win." and finding(:ways(1)) == "1 way to win."
+  expect finding(:short(3)) == "No way to Robin. At best you end 3 steps short."
+  expect finding(:short(1)) == "No way to Robin. At best you end 1 step short."
+  expect finding(:swept_out) == "No way to Robin. One of you is always swept out."
+}

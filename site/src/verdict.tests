@@ -1,0 +1,37 @@
+import random
+import ./helpers { crowd_of, random_crowd }
+import ./plain
+import ./tour { City }
+
+test "it counts the ways to win" {
+  expect verdict_on(crowd_of(". . . 3v . / P . . . F / 10> . . . .")) == :ways(41_463)
+  expect verdict_on(tour.puzzle_in(:auckland).crowd) == :ways(969)
+  expect verdict_on(tour.puzzle_in(:san_francisco).crowd) == :ways(1)
+}
+
+test "without a win, it gives the closest ending at midnight, if there is one" {
+  expect verdict_on(crowd_of("P . 1> 1< F")) == :short(2)
+  expect verdict_on(crowd_of("P . . 10> F")) == :swept_out
+}
+
+test "being swept out on the very last count isn't an ending at midnight" {
+  expect verdict_on(crowd_of("1> . . . . . . . . . F / P . . . . . . . . . .")) == :swept_out
+}
+
+fn plain_verdict(crowd: Crowd) -> Verdict {
+  endings = plain.endings(plain.cells_of(crowd))
+  if endings.get(:together) is some(count) { return :ways(count) }
+  misses = endings.keys().filter_map(ending => if ending is :apart(steps) { steps } else { none })
+  :short(misses.min() else return :swept_out)
+}
+
+test "it agrees with the second version of the rules on random squares" (seed: u32) {
+  var rng = random.new(seed)
+  crowd = random_crowd(edit rng)
+  expect verdict_on(crowd) == plain_verdict(crowd)
+}
+
+test "and on every city" {
+  crowd = tour.puzzle_in(each(City.all)).crowd
+  expect verdict_on(crowd) == plain_verdict(crowd)
+}
