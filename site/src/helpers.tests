@@ -1,5 +1,6 @@
 import random { Rng }
 import ./crowd { Crowd, Hat }
+import ./draft { Draft }
 import ./game { Game, Move, all_moves }
 import ./grid { Direction, Plaza, Spot }
 import ./sketch
@@ -7,6 +8,10 @@ import ./sketch
 // In a test, a sketch may be on one line, with " / " between its rows.
 pub fn crowd_of(text: Str) -> Crowd {
   sketch.read_crowd(text.replace(" / ", "\n")) else panic("the sketch can't be read")
+}
+
+pub fn draft_of(text: Str) -> Draft {
+  Draft.from_crowd(crowd_of(text)) else panic("the editor couldn't make that")
 }
 
 pub fn sketch_of(crowd: Crowd) -> Text {
