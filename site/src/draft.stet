@@ -89,12 +89,23 @@ pub fn Draft.crowd(self) -> Crowd {
 
   var crowd = Crowd(@plaza())
   for y, row in @rows {
+    invariant @is_drawn_before(crowd, 0, y)
+
     for x, cell in row {
+      invariant @is_drawn_before(crowd, x, y)
+
       if cell is some(role) { _ = crowd.add(role, Spot { x, y }) }
     }
   }
 
   crowd
+}
+
+// Whether a crowd has this draft's guests up to a spot, in reading order, and nobody after it.
+spec fn Draft.is_drawn_before(self, crowd: Crowd, x: Int, y: Int) -> Bool {
+  crowd.plaza == @plaza() and every spot: Spot {
+    crowd.at(spot)?.role == if spot.y < y or (spot.y == y and spot.x < x) { @at(spot) } else { none }
+  }
 }
 
 pub type Refusal =
