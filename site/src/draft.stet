@@ -104,7 +104,8 @@ pub fn Draft.crowd(self) -> Crowd {
 // Whether a crowd has this draft's guests up to a spot, in reading order, and nobody after it.
 spec fn Draft.is_drawn_before(self, crowd: Crowd, x: Int, y: Int) -> Bool {
   crowd.plaza == @plaza() and every spot: Spot {
-    crowd.at(spot)?.role == if spot.y < y or (spot.y == y and spot.x < x) { @at(spot) } else { none }
+    crowd.at(spot)?.role
+      == if spot.y < y or (spot.y == y and spot.x < x) { @at(spot) } else { none }
   }
 }
 

@@ -60,6 +60,21 @@ pub fn random_crowd(edit rng: Rng) -> Crowd {
   crowd
 }
 
+// A draft of any size, anywhere from empty to two thirds full.
+pub fn random_draft(edit rng: Rng) -> Draft {
+  plaza = Plaza { width: u8(rng.between(5, 9)), height: u8(rng.between(3, 7)) }
+  var crowd = Crowd(plaza)
+  _ = crowd.add(:player, Spot { x: 0, y: rng.below(plaza.height) })
+  _ = crowd.add(:friend, Spot { x: plaza.width - 1, y: rng.below(plaza.height) })
+  for _ in 0..rng.below(Int(plaza.width) * plaza.height) {
+    spot = Spot { x: rng.below(plaza.width), y: rng.below(plaza.height) }
+    hat: Hat = rng.between(1, 10)
+    _ = crowd.add(:reveler(hat, Direction.all[rng.below(4)]), spot)
+  }
+
+  Draft.from_crowd(crowd) else panic("the editor couldn't make that")
+}
+
 // Every position of a game that's played at random in a random crowd, from its start to its end.
 pub fn random_positions(seed: u32) -> List<Game> {
   var rng = random.new(seed)
