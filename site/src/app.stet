@@ -14,6 +14,7 @@ import ./sound
 import ./targets { Targets }
 import ./tour
 import ./venue
+import ./words
 
 view Page() {
   <div
@@ -91,6 +92,11 @@ view Brief() {
         <p class="advice">
           "There’s a way through. Send this page’s address to a friend, and they’ll get the same crowd."
         </p>
+      }
+      :own(party) => {
+        <p class="place">{words.finding(:ways(party.ways))}</p>
+        <h2>"Private party"</h2>
+        <p class="advice">"This crowd was made by hand, and there’s a way through."</p>
       }
     }
   </section>

@@ -1,4 +1,4 @@
-import test_tabs { BrowserTab, css, open_tab, wait }
+import test_tabs { BrowserTab, css, open_tab, role, wait }
 import ./crowd { Crowd, Guest }
 
 // Sound would move a test from the simulated browser to Chromium, which is slower.
@@ -42,6 +42,18 @@ pub fn current_count(tab: BrowserTab) -> Int {
 }
 
 pub fn status(tab: BrowserTab) -> Text { tab.texts(css(".news")).join("") }
+
+pub fn has_notice(tab: BrowserTab) -> Bool {
+  tab.texts(role(:alert)) == ["That address doesn’t lead to a crowd, so here’s the tour."]
+}
+
+// What the clock says of the cities that have been solved.
+pub fn tally(tab: BrowserTab) -> Text {
+  tab.click("Cities")
+  words_shown = tab.texts(css(".tally")).join("")
+  tab.click("Close")
+  words_shown
+}
 
 // Columns and rows count from 1. board.tests checks that guests are drawn where they're described.
 pub fn is_at(tab: BrowserTab, who: Str, column: Int, row: Int) -> Bool {

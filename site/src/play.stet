@@ -41,8 +41,9 @@ pub live can_redo = @history.can_redo()
 // Whatever is pressed, the game is one that these moves really lead to from the checked crowd.
 tested claim Game(venue.puzzle.crowd).after_all(@game.moves) == @game
 
+// A private party may have a city's very crowd, and its moves mustn't count toward that city.
 task follow_venue {
-  restart on venue.puzzle
+  restart on venue.here
 
   clear_turn()
   @history.clear()

@@ -58,5 +58,6 @@ view Onward() {
     :party(party) => <button class="primary" autofocus on.click={venue.throw_party(party.turnout)}>
       "Another crowd"
     </button>
+    :own(_) => {}
   }
 }

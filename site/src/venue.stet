@@ -1,11 +1,13 @@
 // Where the player is, which the address says, and which cities they've solved.
 import router
 import storage
+import ./link
 import ./party { Party, Turnout }
+import ./private_party { PrivateParty }
 import ./progress { Progress }
 import ./tour { City }
 
-pub type Venue = city(City) | party(Party)
+pub type Venue = city(City) | party(Party) | own(PrivateParty)
 
 live saved = storage.slot("progress", Progress())
 
@@ -15,10 +17,13 @@ pub live solved = City.all.filter(city => @saved.value.has(city))
 // opened.
 var home = City.all.first_where(it => not @solved.has(it)) else City.auckland
 
-pub live here = read_address() else Venue.city(@home)
+live requested = read_address()
 
-live is_address_broken =
-  read_address() is none and ["city", "party", "crowd"].any(name => router.query(name) is not none)
+pub live here = @requested else Venue.city(@home)
+
+live asks_for_a_crowd = ["city", "own", "party", "crowd"].any(name => router.query(name) is not none)
+
+live is_address_broken = @asks_for_a_crowd and @requested is none
 
 // Whether to say that the address leads to no crowd.
 pub var shows_notice = false
@@ -34,16 +39,19 @@ pub fn drop_notice() { @shows_notice = false }
 pub live puzzle = match @here {
   :city(city) => tour.puzzle_in(city)
   :party(party) => party.puzzle()
+  :own(party) => party.puzzle
 }
 
 // The city whose skyline is drawn. A party borrows one.
 pub live backdrop = match @here {
   :city(city) => city
   :party(party) => City.all[Int(party.number) % City.all.size]
+  :own(_) => City.new_york
 }
 
 fn read_address() -> Venue? {
   if router.query("city") is some(name) { return :city(try City.from_name(name)) }
+  if router.query("own") is some(text) { return :own(try PrivateParty.of(try link.read_draft(text))) }
   turnout = try Turnout.from_name(try router.query("party"))
   number = try (try router.query("crowd")).to_int()
   :party(Party { turnout, number: try u32.of(number) })

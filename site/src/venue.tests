@@ -1,7 +1,7 @@
 import json
 import test_tabs { BrowserTab, css, open_tab, role, wait }
 import ./page_helpers {
-  is_at, open_quiet_tab, play_moves, press_moves, shows_crowd, status, win_by_hints,
+  has_notice, is_at, open_quiet_tab, play_moves, press_moves, shows_crowd, status, tally, win_by_hints,
 }
 import ./words
 
@@ -142,10 +142,6 @@ test "the clock's hour hand points at the city that's being played" {
   expect tab.attribute(css(".hand.short"), "transform") == "rotate(90)"
 }
 
-fn has_notice(tab: BrowserTab) -> Bool {
-  tab.texts(role(:alert)) == ["That address doesn’t lead to a crowd, so here’s the tour."]
-}
-
 test "a broken address opens the tour, and says so until a move is made" {
   tab = open_quiet_tab(
     each(
@@ -225,13 +221,6 @@ test "the notice goes when a crowd is opened, and Back to the broken address say
   play_moves(tab, ".")
   tab.back()
   expect has_notice(tab)
-}
-
-fn tally(tab: BrowserTab) -> Text {
-  tab.click("Cities")
-  words_shown = tab.texts(css(".tally")).join("")
-  tab.click("Close")
-  words_shown
 }
 
 fn win(tab: BrowserTab, city: City) {

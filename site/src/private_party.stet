@@ -1,0 +1,83 @@
+// A draft that can be won, which is the only kind that an address opens.
+import ./crowd { Crowd, Role }
+import ./draft { Draft }
+import ./game { Game, Move, replayed }
+import ./grid { Spot }
+import ./puzzle { Puzzle, standing_still }
+import ./solver
+import ./surge { Beat }
+import ./verdict
+import ./winnable { can_be_won, ways_to_win }
+
+pub type PrivateParty {
+  pub readonly draft: Draft,
+  pub readonly puzzle: Puzzle,
+  pub readonly ways: Int,
+}
+  claim @draft.is_drawing_of(@puzzle.crowd) and @ways == ways_to_win(Game(@puzzle.crowd))
+
+pub fn PrivateParty.of(take draft: Draft) -> PrivateParty? {
+  claim if result is some(party) { party.draft == draft }
+
+  // So whenever the editor offers a link, it opens.
+  claim (result is not none) == can_be_won(Game(draft.crowd()))
+
+  crowd = draft.crowd()
+  :ways(ways) = verdict.verdict_on(crowd) else return none
+  proof passes_the_check(draft, crowd)
+  solution = try solver.solve(Game(crowd))
+  PrivateParty { draft, puzzle: try Puzzle.checked(crowd, solution), ways }
+}
+
+proof fn passes_the_check(draft: Draft, crowd: Crowd) {
+  require draft.is_drawing_of(crowd)
+  claim crowd.head_count(:player) == 1 and crowd.head_count(:friend) == 1
+  claim are_on_their_sides(crowd) and not Game(crowd).is_won_by(standing_still)
+
+  prove every guest in crowd.guests { draft.at(guest.spot) == guest.role }
+
+  stands_alone(crowd, :player, Spot { x: 0, y: draft.player_row })
+  stands_alone(crowd, :friend, Spot { x: draft.width() - 1, y: draft.friend_row })
+  standing_never_wins(Game(crowd), standing_still)
+}
+
+proof fn stands_alone(crowd: Crowd, role: Role, spot: Spot) {
+  require crowd.at(spot)?.role == role
+  require every guest in crowd.guests { guest.role != role or guest.spot == spot }
+  claim crowd.head_count(role) == 1
+
+  if crowd.guests.find_where(guest => guest.spot == spot) is some(at) {
+    count_differs_at(crowd.guests, at, guest => guest.role == role, _ => false)
+  }
+}
+
+spec fn are_on_their_sides(crowd: Crowd) -> Bool {
+  crowd.plaza.width >= 5 and every guest in crowd.guests {
+    (guest.role != :player or guest.spot.x == 0)
+      and (guest.role != :friend or guest.spot.x == crowd.plaza.width - 1)
+  }
+}
+
+// Nobody can get behind a friend who is at the edge, so only a step brings either one inward.
+proof fn nobody_is_pushed_inward(crowd: Crowd, beat: Beat) {
+  require are_on_their_sides(crowd)
+  claim are_on_their_sides(surge.after_beat(crowd, beat))
+
+  prove every guest in crowd.guests {
+    (guest.role != :player or surge.landing(crowd, beat, guest.spot).x <= 0)
+      and (guest.role != :friend
+        or surge.landing(crowd, beat, guest.spot).x >= crowd.plaza.width - 1)
+  }
+}
+
+proof fn standing_never_wins(game: Game, moves: [Move]) {
+  require are_on_their_sides(game.crowd) and every move in moves { move == :stay }
+  claim if replayed(game, moves) is some(last) { last.ending() != :together }
+
+  if moves.size > 0 and game.after(:stay) is some(next) {
+    rows = Beat { count: game.count(), axis: :rows }
+    nobody_is_pushed_inward(game.crowd, rows)
+    nobody_is_pushed_inward(surge.after_beat(game.crowd, rows), Beat { ..rows, axis: :columns })
+    standing_never_wins(next, moves[1..])
+  }
+}
