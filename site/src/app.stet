@@ -4,6 +4,7 @@ import ./board { Board }
 import ./clock { TourClock }
 import ./controls
 import ./countdown { Countdown }
+import ./editor { Editor }
 import ./forecast { Forecast }
 import ./help { Help }
 import ./keys
@@ -29,23 +30,27 @@ view Page() {
     if venue.shows_notice {
       <p class="detour" role="alert">"That address doesn’t lead to a crowd, so here’s the tour."</p>
     }
-    <main>
-      <Brief/>
-      <Stage/>
-      <section class="desk">
-        <report.Status/>
-        if play.shown_ending is some(ending) {
-          <report.Result ending={ending}/>
-        } else {
-          <controls.Pad/>
-        }
-        <controls.Tools/>
-        <p class="key-note">"Arrow keys step. Space stands still."</p>
-      </section>
-      <Countdown/>
-    </main>
+    if venue.is_editing { <Editor/> } else { <Playing/> }
     if play.is_celebrating { <Confetti/> }
   </div>
+}
+
+view Playing() {
+  <main>
+    <Brief/>
+    <Stage/>
+    <section class="desk">
+      <report.Status/>
+      if play.shown_ending is some(ending) {
+        <report.Result ending={ending}/>
+      } else {
+        <controls.Pad/>
+      }
+      <controls.Tools/>
+      <p class="key-note">"Arrow keys step. Space stands still."</p>
+    </section>
+    <Countdown/>
+  </main>
 }
 
 view Masthead() {

@@ -32,6 +32,7 @@
 .solved b { border-color: var(--gold); background: var(--gold); color: var(--night) }
 
 .parties { display: flex; flex-wrap: wrap; align-items: center; gap: 6px; padding-top: 14px; border-top: 1px solid var(--edge) }
+.parties + .parties { margin-top: 14px }
 .parties p { display: grid; flex: 1 0 160px; margin: 0 }
 .parties button { flex: 1; background: var(--edge) }
 .parties button:hover { background: var(--gold); color: var(--night) }

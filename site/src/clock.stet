@@ -42,6 +42,17 @@ pub view TourClock(on.close) {
         </button>
       }
     </div>
+    <div class="parties">
+      <p><b>"Private party"</b><small>"Design one, and send it to a friend"</small></p>
+      <button
+        on.click={
+          venue.open_editor()
+          on.close()
+        }
+      >
+        "Make a crowd"
+      </button>
+    </div>
   </Modal>
 }
 

@@ -2,6 +2,7 @@
 import widgets/shortcuts { Command }
 import ./game { Move }
 import ./play
+import ./venue
 
 pub type Order = move(Move) | undo | redo | restart | hint
 
@@ -59,6 +60,7 @@ pub fn hear_arrow(event: KeyEvent) {
 pub fn press(event: KeyEvent) {
   hear_tab(event)
   hear_arrow(event)
+  if venue.is_editing { return }
 
   // The browser presses any other button that's been tabbed to, unless it has gone since.
   is_space = event.key == " "

@@ -2,6 +2,7 @@
 import ./crowd { Hat }
 import ./grid { Direction }
 import ./scene { Figure }
+import ./words
 
 pub const spot_size = 100
 
@@ -13,13 +14,7 @@ pub table degrees(direction: Direction) -> Int {
 }
 
 fn describe(figure: Figure) -> Text {
-  who = match figure.role {
-    :player => "You"
-    :friend => "Robin"
-    :reveler(hat, facing) => "Hat {hat} facing {facing.name}"
-  }
-
-  "{who}, column {figure.spot.x + 1}, row {figure.spot.y + 1}"
+  "{words.who(figure.role)}, column {figure.spot.x + 1}, row {figure.spot.y + 1}"
 }
 
 pub view Person(figure: Figure) {

@@ -43,7 +43,7 @@ tested claim Game(venue.puzzle.crowd).after_all(@game.moves) == @game
 
 // A private party may have a city's very crowd, and its moves mustn't count toward that city.
 task follow_venue {
-  restart on venue.here
+  restart on venue.here, venue.is_editing
 
   clear_turn()
   @history.clear()

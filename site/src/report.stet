@@ -58,6 +58,8 @@ view Onward() {
     :party(party) => <button class="primary" autofocus on.click={venue.throw_party(party.turnout)}>
       "Another crowd"
     </button>
-    :own(_) => {}
+    :own(_) => <button class="primary" autofocus on.click={venue.open_editor()}>
+      "Make a crowd"
+    </button>
   }
 }

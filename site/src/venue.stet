@@ -21,9 +21,13 @@ live requested = read_address()
 
 pub live here = @requested else Venue.city(@home)
 
-live asks_for_a_crowd = ["city", "own", "party", "crowd"].any(name => router.query(name) is not none)
+live asks_for_a_crowd =
+  ["city", "own", "party", "crowd"].any(name => router.query(name) is not none)
 
 live is_address_broken = @asks_for_a_crowd and @requested is none
+
+// The editor stands in for the tour's city.
+pub live is_editing = router.query("editor") is not none and not @asks_for_a_crowd
 
 // Whether to say that the address leads to no crowd.
 pub var shows_notice = false
@@ -42,16 +46,19 @@ pub live puzzle = match @here {
   :own(party) => party.puzzle
 }
 
-// The city whose skyline is drawn. A party borrows one.
+// The city whose skyline is drawn. A party borrows one, and so does the editor.
 pub live backdrop = match @here {
-  :city(city) => city
+  :city(city) => if @is_editing { City.new_york } else { city }
   :party(party) => City.all[Int(party.number) % City.all.size]
   :own(_) => City.new_york
 }
 
 fn read_address() -> Venue? {
   if router.query("city") is some(name) { return :city(try City.from_name(name)) }
-  if router.query("own") is some(text) { return :own(try PrivateParty.of(try link.read_draft(text))) }
+  if router.query("own") is some(text) {
+    return :own(try PrivateParty.of(try link.read_draft(text)))
+  }
+
   turnout = try Turnout.from_name(try router.query("party"))
   number = try (try router.query("crowd")).to_int()
   :party(Party { turnout, number: try u32.of(number) })
@@ -61,6 +68,10 @@ pub fn go_to(city: City) { router.push("?city={city.name}") }
 
 pub fn throw_party(turnout: Turnout) {
   router.push("?party={turnout.name}&crowd={Random.below(1_000_000)}")
+}
+
+pub fn open_editor() {
+  if not @is_editing { router.push("?editor") }
 }
 
 pub fn mark_solved() {

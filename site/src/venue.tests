@@ -1,7 +1,8 @@
 import json
 import test_tabs { BrowserTab, css, open_tab, role, wait }
 import ./page_helpers {
-  has_notice, is_at, open_quiet_tab, play_moves, press_moves, shows_crowd, status, tally, win_by_hints,
+  has_notice, is_at, open_quiet_tab, play_moves, press_moves, shows_crowd, status, tally,
+  win_by_hints,
 }
 import ./words
 

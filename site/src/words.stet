@@ -1,11 +1,20 @@
-// What the page says about a game.
-import ./crowd { Crowd }
+// What the page says about a game or a draft.
+import ./crowd { Crowd, Role }
+import ./draft { Refusal }
 import ./game { Ending, Move }
 import ./verdict { Verdict }
 
 const plurals: List<Text> = [
   "ones", "twos", "threes", "fours", "fives", "sixes", "sevens", "eights", "nines", "tens",
 ]
+
+pub fn who(role: Role) -> Text {
+  match role {
+    :player => "You"
+    :friend => "Robin"
+    :reveler(hat, facing) => "Hat {hat} facing {facing.name}"
+  }
+}
 
 pub fn move_name(move: Move) -> Text {
   match move {
@@ -44,4 +53,17 @@ pub fn finding(verdict: Verdict) -> Text {
     :short(steps) => "No way to Robin. At best you end {steps.with_noun("step", "steps")} short."
     :swept_out => "No way to Robin. One of you is always swept out."
   }
+}
+
+pub table reason(refusal: Refusal) -> Str {
+  :friend_covered   => "You and Robin can’t be covered."
+  :friend_erased    => "You and Robin can’t be erased."
+  :not_first_column => "You start in the first column."
+  :not_last_column  => "Robin starts in the last column."
+  :spot_taken       => "That spot is taken. Pick a free one."
+  :too_many_columns => "The square can have 9 columns at most."
+  :too_few_columns  => "The square needs at least 5 columns."
+  :too_many_rows    => "The square can have 7 rows at most."
+  :too_few_rows     => "The square needs at least 3 rows."
+  :friend_in_row    => "You or Robin would go with the bottom row."
 }

@@ -1,0 +1,33 @@
+.brushes { grid-area: brushes; display: grid; gap: 10px }
+.brushes > div { display: grid; grid-template-columns: repeat(4, minmax(0, 1fr)); gap: 4px }
+.brushes > .hats { grid-template-columns: repeat(5, minmax(0, 1fr)) }
+
+button {
+  flex-direction: column;
+  gap: 0;
+  height: auto;
+  min-height: 42px;
+  padding: 0;
+  border: 2px solid transparent;
+  border-radius: 10px;
+  background: var(--panel);
+  color: var(--cream);
+  font-size: 1.1rem;
+  touch-action: manipulation;
+}
+button[aria-pressed="true"] { border-color: var(--gold); background: #3a3356; color: var(--gold) }
+small { padding-bottom: 3px; color: inherit; font-size: 0.75rem }
+.sample { display: grid; place-items: center; width: 46px; height: 46px; margin-top: 3px; font-size: 1.5rem }
+.hat {
+  width: min(30px, 90%);
+  background: var(--hat);
+  color: var(--night);
+  font-size: 0.95rem;
+  font-weight: 800;
+  line-height: 24px;
+  clip-path: polygon(8% 0, 92% 0, 85% 85%, 100% 85%, 100% 100%, 0 100%, 0 85%, 15% 85%);
+}
+
+@media (hover: hover) {
+  button:hover { background: var(--edge) }
+}
