@@ -37,7 +37,10 @@ nav button { color: var(--cream) }
 /* The last column has to hold a count with four hats. */
 main {
   display: grid;
-  grid-template: "brief stage counts" auto "desk stage counts" minmax(0, 1fr) / 250px minmax(0, 1fr) clamp(202px, 19.5vw, 250px);
+  grid-template:
+    "brief stage counts" auto
+    "desk stage counts" minmax(0, 1fr)
+    "desk stage actions" auto / 250px minmax(0, 1fr) clamp(202px, 19.5vw, 250px);
   gap: 12px 24px;
   width: min(100%, 1480px);
   margin: 0 auto;
@@ -57,7 +60,7 @@ main {
 @media (width < 900px), (width < 1000px) and (height < 500px) and (orientation: landscape) {
   .night { grid-template-rows: 140px 1fr; height: auto; min-height: 100dvh }
   main {
-    grid-template: "brief" "counts" "stage" "desk" 1fr / minmax(0, 1fr);
+    grid-template: "brief" "counts" "stage" "desk" "actions" 1fr / minmax(0, 1fr);
     gap: 10px;
     max-width: 640px;
     padding: 8px 8px 24px;
@@ -95,7 +98,8 @@ main {
       "stage title" 32px
       "stage desk" max(100svh - 56px - 32px - 18px, 220px)
       "counts counts" auto
-      "advice advice" 1fr / minmax(0, 1fr) clamp(250px, 40vw, 340px);
+      "advice advice" auto
+      "actions actions" 1fr / minmax(0, 1fr) clamp(250px, 40vw, 340px);
     gap: 6px 10px;
     max-width: none;
     padding: 6px 8px 16px;

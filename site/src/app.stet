@@ -4,6 +4,7 @@ import ./board { Board }
 import ./clock { TourClock }
 import ./controls
 import ./countdown { Countdown }
+import ./crowd_actions { CrowdActions }
 import ./editor { Editor }
 import ./forecast { Forecast }
 import ./help { Help }
@@ -50,6 +51,7 @@ view Playing() {
       <p class="key-note">"Arrow keys step. Space stands still."</p>
     </section>
     <Countdown/>
+    <CrowdActions/>
   </main>
 }
 
@@ -62,7 +64,7 @@ view Masthead() {
       <h1>"Ten Seconds to Midnight"</h1>
       <p class="goal">"Be right beside " <b>"Robin"</b> " when the count runs out."</p>
     </hgroup>
-    // A Tab from the browser's own bar lands here or in the countdown, and only its keyup is heard.
+    // A Tab from the browser's own bar lands here or at the page's end, and only its keyup is heard.
     <nav on.keyup={keys.hear_tab(event)}>
       <button class="ghost" aria-label="How to play" on.click={@is_helping = true}>
         <Icon name={icons.circle_question_mark}/><span>"How to play"</span>

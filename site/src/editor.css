@@ -29,5 +29,16 @@ p { margin: 0 }
 }
 .winnable { border-color: var(--gold); color: var(--gold); font-size: 1.15em }
 
+.actions { grid-area: actions; display: grid; grid-template-columns: 1fr 1fr; gap: 6px }
+.actions :global(button), .size button { height: 42px; min-height: 0; padding: 0; touch-action: manipulation }
+
+.sizes { grid-area: sizes; display: grid; gap: 6px }
+.size { display: grid; grid-template-columns: 58px 1fr 58px; align-items: center; text-align: center; white-space: nowrap }
+.size button { border: 1px solid var(--edge); background: #2a2d61; color: var(--cream) }
+
 .remark { grid-area: remark; color: var(--dim); line-height: 1.3; text-align: center }
 .refused { color: var(--rose); font-weight: 600 }
+
+@media (hover: hover) {
+  .size button:hover { background: var(--edge) }
+}

@@ -1,4 +1,5 @@
 // The editor's layout.
+import icons { Icon }
 import ./board { Board }
 import ./brushes { Brushes }
 import ./crowd { Crowd }
@@ -17,6 +18,8 @@ pub view Editor() {
   <main class="editor">
     <h2 tabindex="-1" autofocus>"Your crowd"</h2>
     <p class="verdict" class.winnable={@can_be_won} role="status">{words.finding(@found)}</p>
+    <Actions/>
+    <Sizes/>
     <div class="stage">
       <Board plaza={@crowd.plaza} scene={start_of(@crowd)}><Spots/></Board>
     </div>
@@ -29,6 +32,43 @@ pub view Editor() {
       }
     </p>
   </main>
+}
+
+view Actions() {
+  <div class="actions">
+    <button class="ghost" disabled={not editing.can_undo} on.click={editing.take_back()}>
+      <Icon name={icons.undo_2}/>"Undo"
+    </button>
+    <button class="ghost" disabled={not editing.can_redo} on.click={editing.redo()}>
+      <Icon name={icons.redo_2}/>"Redo"
+    </button>
+  </div>
+}
+
+view Sizes() {
+  <div class="sizes">
+    <Stepper
+      noun="column"
+      count={editing.draft.width()}
+      on.remove={editing.remove_column()}
+      on.add={editing.add_column()}
+    />
+    <Stepper
+      noun="row"
+      count={editing.draft.height()}
+      on.remove={editing.remove_row()}
+      on.add={editing.add_row()}
+    />
+  </div>
+}
+
+// Its buttons aren't disabled at the limits, so that they keep the focus and can say what's wrong.
+view Stepper(noun: Str, count: Int, on.remove, on.add) {
+  <div class="size">
+    <button aria-label="Remove a {noun}" on.click={on.remove()}><Icon name={icons.minus}/></button>
+    <span aria-live="polite">"{count} {noun}s"</span>
+    <button aria-label="Add a {noun}" on.click={on.add()}><Icon name={icons.plus}/></button>
+  </div>
 }
 
 // A guest is known by their spot here, so that painting one doesn't shuffle the others.

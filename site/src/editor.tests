@@ -1,6 +1,6 @@
 import test_tabs { css, open_tab }
 import ./draft { Draft }
-import ./editor_helpers { always_swept_out, open_editor, paint, refusal, spot, verdict }
+import ./editor_helpers { always_swept_out, dab, open_editor, reason_shown, spot, verdict }
 import ./page_helpers { has_notice, is_at, open_quiet_tab, play_moves, shows_crowd, tally }
 
 with test_tabs
@@ -8,12 +8,12 @@ with test_tabs
 test "the first draft has just the friends, and the verdict follows each edit" {
   tab = open_editor()
   expect shows_crowd(tab, Draft.first().crowd()) and verdict(tab) == "23,622 ways to win."
-  paint(tab, ["Hat 10", "Facing right"], 6, 3)
+  dab(tab, ["Hat 10", "Facing right"], 6, 3)
   expect is_at(tab, "Hat 10 facing right", 6, 3) and verdict(tab) == always_swept_out
-  paint(tab, ["Facing left"], 6, 3)
+  dab(tab, ["Facing left"], 6, 3)
   expect is_at(tab, "Hat 10 facing left", 6, 3) and verdict(tab) == "7,560 ways to win."
   expect tab.name_of(spot(6, 3)) == "Column 6, row 3: Hat 10 facing left"
-  paint(tab, ["Eraser"], 6, 3)
+  dab(tab, ["Eraser"], 6, 3)
   expect shows_crowd(tab, Draft.first().crowd()) and verdict(tab) == "23,622 ways to win."
 }
 
@@ -21,17 +21,17 @@ test "the brush in use is marked, and the reveler's is kept while another is use
   tab = open_editor()
   for brush in ["Facing up", "Hat 7", "Robin"] { tab.click(brush) }
   expect tab.name_of(css("[aria-pressed=true]")) == "Robin"
-  paint(tab, ["Reveler"], 2, 2)
+  dab(tab, ["Reveler"], 2, 2)
   expect is_at(tab, "Hat 7 facing up", 2, 2) and tab.count(css("[aria-pressed=true]")) == 3
   expect tab.attribute(each("Reveler", "Hat 7", "Facing up"), "aria-pressed") == "true"
 }
 
 test "a refused edit says why, until the next one" {
   tab = open_editor()
-  paint(tab, ["You"], 2, 2)
-  expect refusal(tab) == "You start in the first column." and is_at(tab, "You", 1, 3)
-  paint(tab, [], 1, 2)
-  expect refusal(tab) == "" and is_at(tab, "You", 1, 2)
+  dab(tab, ["You"], 2, 2)
+  expect reason_shown(tab) == "You start in the first column." and is_at(tab, "You", 1, 3)
+  dab(tab, [], 1, 2)
+  expect reason_shown(tab) == "" and is_at(tab, "You", 1, 2)
 }
 
 test "the game's keys do nothing in the editor" {
@@ -46,7 +46,7 @@ test "a reload stays in the editor with the draft, and a spoiled draft costs no 
   tab.click("Cities")
   tab.click("Make a crowd")
   expect tab.count(css(".confetti, .firework")) == 0
-  paint(tab, ["Hat 10"], 6, 3)
+  dab(tab, ["Hat 10"], 6, 3)
   tab.reload()
   expect is_at(tab, "Hat 10 facing right", 6, 3) and verdict(tab) == always_swept_out
 
@@ -59,7 +59,7 @@ test "a reload stays in the editor with the draft, and a spoiled draft costs no 
   tab.store(:local, "draft", each("nonsense", "", "7", `"4x3-eeee-PeeF-eeee"`, `"7x5-eeeeeee"`))
   tab.reload()
   expect shows_crowd(tab, Draft.first().crowd()) and tally(tab) == "1 of 12 cities solved"
-  paint(tab, ["Hat 3"], 2, 1)
+  dab(tab, ["Hat 3"], 2, 1)
   tab.reload()
   expect is_at(tab, "Hat 3 facing right", 2, 1)
 }

@@ -12,7 +12,7 @@ pub fn open_editor() -> BrowserTab {
 pub fn spot(column: Int, row: Int) -> Text { css("#spot-{column}-{row}") }
 
 // Presses each of these brushes, and then a spot.
-pub fn paint(tab: BrowserTab, brushes: [Str], column: Int, row: Int) {
+pub fn dab(tab: BrowserTab, brushes: [Str], column: Int, row: Int) {
   for brush in brushes { tab.click(brush) }
   tab.click(spot(column, row))
 }
@@ -20,6 +20,6 @@ pub fn paint(tab: BrowserTab, brushes: [Str], column: Int, row: Int) {
 // The verdict is found by its role, which is what has a screen reader say it.
 pub fn verdict(tab: BrowserTab) -> Text { tab.texts(css(".verdict[role=status]")).join("") }
 
-pub fn refusal(tab: BrowserTab) -> Text { tab.texts(css(".refused")).join("") }
+pub fn reason_shown(tab: BrowserTab) -> Text { tab.texts(css(".refused")).join("") }
 
 pub const always_swept_out = "No way to Robin. One of you is always swept out."
