@@ -1,4 +1,4 @@
-// Opens the built site in Chromium, for what a page test can't see or hear.
+// Opens the built site in Chromium, for what a page test can't see, hear or time.
 import { spawn } from "node:child_process"
 import { once } from "node:events"
 import { mkdtemp, readFile, rm } from "node:fs/promises"
@@ -119,7 +119,7 @@ async function openTab(sendToBrowser, url) {
   const screen = { width: 1280, height: 800, deviceScaleFactor: 2, mobile: false }
   await send("Emulation.setDeviceMetricsOverride", screen)
   await send("Page.navigate", { url })
-  await tab.waitFor(".target")
+  await tab.waitFor(".target, .spot")
   return tab
 }
 

@@ -6,7 +6,9 @@ import ./crowd { Crowd }
 import ./editing
 import ./game { first_count }
 import ./scene { Figure, Scene }
+import ./sharing { CopyLink }
 import ./spots { Spots }
+import ./venue
 import ./verdict
 import ./words
 
@@ -18,7 +20,7 @@ pub view Editor() {
   <main class="editor">
     <h2 tabindex="-1" autofocus>"Your crowd"</h2>
     <p class="verdict" class.winnable={@can_be_won} role="status">{words.finding(@found)}</p>
-    <Actions/>
+    <Actions can_be_won={@can_be_won}/>
     <Sizes/>
     <div class="stage">
       <Board plaza={@crowd.plaza} scene={start_of(@crowd)}><Spots/></Board>
@@ -27,6 +29,8 @@ pub view Editor() {
     <p class="remark" class.refused={editing.refusal is not none} aria-live="polite">
       if editing.refusal is some(refusal) {
         {words.reason(refusal)}
+      } else if sharing.is_copied {
+        "Link copied."
       } else {
         "Pick a brush, and then spots."
       }
@@ -34,8 +38,12 @@ pub view Editor() {
   </main>
 }
 
-view Actions() {
+view Actions(can_be_won: Bool) {
   <div class="actions">
+    <button class="primary" disabled={not can_be_won} on.click={venue.throw_private_party(editing.draft)}>
+      <Icon name={icons.play}/>"Play"
+    </button>
+    <CopyLink class="share" query={venue.own_query(editing.draft)} disabled={not can_be_won}/>
     <button class="ghost" disabled={not editing.can_undo} on.click={editing.take_back()}>
       <Icon name={icons.undo_2}/>"Undo"
     </button>

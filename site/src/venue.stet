@@ -1,6 +1,7 @@
 // Where the player is, which the address says, and which cities they've solved.
 import router
 import storage
+import ./draft { Draft }
 import ./link
 import ./party { Party, Turnout }
 import ./private_party { PrivateParty }
@@ -66,9 +67,15 @@ fn read_address() -> Venue? {
 
 pub fn go_to(city: City) { router.push("?city={city.name}") }
 
+pub fn party_query(party: Party) -> Href { "?party={party.turnout.name}&crowd={party.number}" }
+
+pub fn own_query(draft: Draft) -> Href { "?own={link.spell(draft)}" }
+
 pub fn throw_party(turnout: Turnout) {
-  router.push("?party={turnout.name}&crowd={Random.below(1_000_000)}")
+  router.push(party_query(Party { turnout, number: u32(Random.below(1_000_000)) }))
 }
+
+pub fn throw_private_party(draft: Draft) { router.push(own_query(draft)) }
 
 pub fn open_editor() {
   if not @is_editing { router.push("?editor") }

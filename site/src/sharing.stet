@@ -1,0 +1,47 @@
+// Copies a crowd's address.
+import browser
+import icons { Icon }
+import router
+import ./editing
+import ./modal { Modal }
+
+// Whether to say that the link has been copied.
+pub var is_copied = false
+
+// The address that the browser wouldn't copy.
+var refused: Text? = none
+
+// What's said of a link mustn't outlast its crowd.
+task follow_crowd {
+  restart on router.url, editing.draft
+
+  copy_link.stop()
+  @is_copied = false
+  @refused = none
+}
+
+action copy_link(query: Text) {
+  restart if running
+
+  @is_copied = false
+  address = "{window.origin}{window.location.pathname}{query}"
+  if await Clipboard.write(address) { @is_copied = true } else { @refused = address }
+}
+
+pub view CopyLink(query: Href, ...button) {
+  <button on.click={copy_link("{query}")} ...><Icon name={icons.link}/>"Copy link"</button>
+  if @refused is some(address) {
+    <Modal class="by-hand" aria-label="Copy the link" on.close={@refused = none}>
+      <header>
+        <h2>"Copy the link"</h2>
+        <button class="ghost icon" aria-label="Close" on.click={@refused = none}>
+          <Icon name={icons.x}/>
+        </button>
+      </header>
+      <label>
+        "The browser wouldn’t copy it, so here it is to copy by hand."
+        <textarea readonly autofocus value={address} on.mount={element.select()}></textarea>
+      </label>
+    </Modal>
+  }
+}
