@@ -3,8 +3,9 @@
   grid-template:
     "title stage brushes" auto
     "verdict stage brushes" auto
-    "actions stage remark" auto
-    "sizes stage remark" minmax(0, 1fr) / 250px minmax(0, 1fr) clamp(202px, 19.5vw, 250px);
+    "actions stage brushes" auto
+    "sizes stage keys" auto
+    "remark stage keys" minmax(0, 1fr) / 250px minmax(0, 1fr) clamp(202px, 19.5vw, 250px);
   align-items: start;
   gap: 12px 24px;
   width: min(100%, 1480px);
@@ -37,6 +38,7 @@ p { margin: 0 }
 .size button { border: 1px solid var(--edge); background: #2a2d61; color: var(--cream) }
 
 .remark { grid-area: remark; color: var(--dim); line-height: 1.3; text-align: center }
+.key-note { grid-area: keys; color: var(--dim); font-size: 0.8rem; text-align: center }
 .refused { color: var(--rose); font-weight: 600 }
 
 @media (hover: hover) {

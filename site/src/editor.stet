@@ -26,6 +26,7 @@ pub view Editor() {
       <Board plaza={@crowd.plaza} scene={start_of(@crowd)}><Spots/></Board>
     </div>
     <Brushes/>
+    <p class="key-note">"Arrow keys choose a spot, and Space paints it. Z undoes, and Y redoes."</p>
     <p class="remark" class.refused={editing.refusal is not none} aria-live="polite">
       if editing.refusal is some(refusal) {
         {words.reason(refusal)}

@@ -1,5 +1,6 @@
 // The keyboard.
 import widgets/shortcuts { Command }
+import ./editor_keys
 import ./game { Move }
 import ./play
 import ./venue
@@ -60,7 +61,7 @@ pub fn hear_arrow(event: KeyEvent) {
 pub fn press(event: KeyEvent) {
   hear_tab(event)
   hear_arrow(event)
-  if venue.is_editing { return }
+  if venue.is_editing { return editor_keys.press(event) }
 
   // The browser presses any other button that's been tabbed to, unless it has gone since.
   is_space = event.key == " "
