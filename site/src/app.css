@@ -51,6 +51,7 @@ main {
 .brief :is(h2, p) { margin: 0 }
 .brief h2 { font: 700 2.1rem/1 var(--font-heading) }
 .place { color: var(--dim); font-size: 0.75rem; font-weight: 600; letter-spacing: 0.1em; text-transform: uppercase }
+.ways { color: var(--gold); font-size: 0.9rem; letter-spacing: 0; text-transform: none }
 .advice { color: var(--dim); line-height: 1.4 }
 .goal b { color: var(--rose) }
 .stage { grid-area: stage; min-height: 0 }
@@ -59,6 +60,7 @@ main {
 
 @media (width < 900px), (width < 1000px) and (height < 500px) and (orientation: landscape) {
   .night { grid-template-rows: 140px 1fr; height: auto; min-height: 100dvh }
+  .editing { grid-template-rows: 116px 1fr }
   main {
     grid-template: "brief" "counts" "stage" "desk" "actions" 1fr / minmax(0, 1fr);
     gap: 10px;
@@ -76,7 +78,8 @@ main {
   .brief h2 { order: -1; font-size: 1.4rem }
   .place { font-size: 0.65rem }
   .advice { grid-column: 1 / -1 }
-  .stage :global(svg) { height: auto; max-height: 90dvh }
+  /* A narrow private party gets no more height than a city, so the pad stays within reach. */
+  .stage :global(svg) { height: auto; max-height: min(90dvh, 80vw, 500px) }
   .desk { grid-template-columns: 3fr 2fr; gap: 10px }
 }
 

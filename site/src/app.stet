@@ -21,6 +21,7 @@ import ./words
 view Page() {
   <div
     class="night dark"
+    class.editing={venue.is_editing}
     on.keydown={keys.press(event)}
     on.keyup={keys.release(event)}
     on.pointerdown={keys.stop_tabbing()}
@@ -101,7 +102,7 @@ view Brief() {
         </p>
       }
       :own(party) => {
-        <p class="place">{words.finding(:ways(party.ways))}</p>
+        <p class="place ways">{words.finding(:ways(party.ways))}</p>
         <h2>"Private party"</h2>
         <p class="advice">"This crowd was made by hand, and there’s a way through."</p>
       }

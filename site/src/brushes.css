@@ -16,8 +16,8 @@ button {
   touch-action: manipulation;
 }
 button[aria-pressed="true"] { border-color: var(--gold); background: #3a3356; color: var(--gold) }
-small { padding-bottom: 3px; color: inherit; font-size: 0.75rem }
-.sample { display: grid; place-items: center; width: 46px; height: 46px; margin-top: 3px; font-size: 1.5rem }
+small { padding-bottom: 3px; color: inherit; font-size: 0.7rem }
+.sample { display: grid; place-items: center; width: 42px; height: 42px; margin-top: 3px; font-size: 1.5rem }
 .hat {
   width: min(30px, 90%);
   background: var(--hat);
@@ -30,4 +30,15 @@ small { padding-bottom: 3px; color: inherit; font-size: 0.75rem }
 
 @media (hover: hover) {
   button:hover { background: var(--edge) }
+}
+
+@media (width < 900px), (width < 1000px) and (height < 500px) and (orientation: landscape) {
+  .brushes { grid-template: "kinds facings" minmax(46px, 1fr) "hats hats" minmax(38px, 0.8fr) / 7fr 5fr; align-self: stretch; gap: 3px 8px }
+  .brushes > div { gap: 2px }
+  .kinds { grid-area: kinds }
+  .facings { grid-area: facings }
+  .brushes > .hats { grid-area: hats; grid-template-columns: repeat(10, minmax(0, 1fr)) }
+  button { min-height: 0; border-radius: 8px }
+  small { padding: 0; font-size: 0.62rem; line-height: 1.2 }
+  .sample { width: 29px; height: 29px; margin: 0; font-size: 1.1rem }
 }

@@ -1,4 +1,4 @@
-.tour { width: min(94vw, 540px, max(72dvh, 340px)) }
+.tour { width: min(94vw, 540px, max(100dvh - 280px, min(72dvh, 450px), 340px)) }
 .clock { position: relative; aspect-ratio: 1; container-type: inline-size }
 .clock > svg { display: block; width: 100%; height: auto }
 .ticks { fill: var(--night); stroke: var(--dim); stroke-width: 1.4; stroke-dasharray: 0.12 0.88 }
@@ -39,4 +39,5 @@
 
 @media (width < 520px) {
   .parties p { flex-basis: 100% }
+  .parties + .parties p { flex-basis: 50% }
 }

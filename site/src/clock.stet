@@ -43,7 +43,7 @@ pub view TourClock(on.close) {
       }
     </div>
     <div class="parties">
-      <p><b>"Private party"</b><small>"Design one, and send it to a friend"</small></p>
+      <p><b>"Private party"</b><small>"Design your own"</small></p>
       <button
         on.click={
           venue.open_editor()

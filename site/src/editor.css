@@ -31,16 +31,50 @@ p { margin: 0 }
 .winnable { border-color: var(--gold); color: var(--gold); font-size: 1.15em }
 
 .actions { grid-area: actions; display: grid; grid-template-columns: 1fr 1fr; gap: 6px }
-.actions :global(button), .size button { height: 42px; min-height: 0; padding: 0; touch-action: manipulation }
+.actions > :global(button), .size button { height: 42px; min-height: 0; padding: 0; touch-action: manipulation }
 
 .sizes { grid-area: sizes; display: grid; gap: 6px }
 .size { display: grid; grid-template-columns: 58px 1fr 58px; align-items: center; text-align: center; white-space: nowrap }
-.size button { border: 1px solid var(--edge); background: #2a2d61; color: var(--cream) }
+.share, .size button { border: 1px solid var(--edge); background: #2a2d61; color: var(--cream) }
 
 .remark { grid-area: remark; color: var(--dim); line-height: 1.3; text-align: center }
 .key-note { grid-area: keys; color: var(--dim); font-size: 0.8rem; text-align: center }
 .refused { color: var(--rose); font-weight: 600 }
 
 @media (hover: hover) {
-  .size button:hover { background: var(--edge) }
+  .share:enabled:hover, .size button:hover { background: var(--edge) }
+}
+
+/* On a phone, the square takes whatever room the controls leave, so they keep still as it changes. */
+@media (width < 900px), (width < 1000px) and (height < 500px) and (orientation: landscape) {
+  .editor {
+    grid-template: "verdict" 44px "stage" minmax(0, 1fr) "remark" 20px "brushes" "sizes" "actions" / minmax(0, 1fr);
+    gap: 6px 10px;
+    max-width: 640px;
+    height: max(100svh - 116px, 430px);
+    padding: 6px 8px;
+  }
+  h2 { position: absolute; grid-area: auto; width: 1px; height: 1px; overflow: hidden; clip-path: inset(50%) }
+  .key-note { display: none }
+  .verdict { align-self: stretch; min-height: 0; padding: 0 10px; font-size: 0.9rem; line-height: 1.2; text-align: center }
+  .winnable { font-size: 1.05rem }
+  .remark { align-self: center; font-size: 0.8rem }
+  .actions { grid-template-columns: repeat(4, auto); gap: 4px }
+  .actions > :global(button), .size button { gap: 4px; height: 38px; font-size: 0.85rem }
+  .sizes { grid-template-columns: 8fr 7fr; gap: 12px }
+  .size { grid-template-columns: 36px 1fr 36px; font-size: 0.85rem }
+}
+
+@media (width < 1000px) and (height < 500px) and (orientation: landscape) {
+  .editor {
+    grid-template:
+      "stage verdict" minmax(38px, 1fr)
+      "stage brushes" minmax(87px, 1.7fr)
+      "stage remark" 20px
+      "stage sizes" auto
+      "stage actions" auto / minmax(0, 1fr) clamp(300px, 48vw, 400px);
+    row-gap: 5px;
+    max-width: none;
+    height: max(100svh - 56px, 256px);
+  }
 }

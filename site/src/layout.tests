@@ -1,5 +1,6 @@
 import test_tabs { BoundingBox, BrowserTab, css, open_blank_tab, open_tab, role }
-import ./page_helpers { play_moves }
+import ./editor_helpers { always_swept_out, reason_shown, spot, verdict }
+import ./page_helpers { is_at, play_moves }
 import ./party { Turnout }
 import ./tour { City }
 
@@ -121,13 +122,18 @@ fn can_be_played(tab: BrowserTab, window: BoundingBox) -> Bool {
 // window.
 const sideways_sizes: List<(Int, Int)> = [(800, 390), (667, 375), (667, 331), (932, 430)]
 
+fn bare_party(columns: Int, rows: Int) -> Text {
+  "/?own={columns}x{rows}-P{"e".repeat(columns - 2)}F{"-{"e".repeat(columns)}".repeat(rows - 1)}"
+}
+
 test "sideways, every crowd can be played from the first screen" {
   set_time_limit(120s)
   (width, height) = each(sideways_sizes)
   tab = open_phone("/", width, height)
   cities = City.all.map(city => "/?city={city.name}")
   parties = Turnout.all.map(turnout => "/?party={turnout.name}&crowd=4294967295")
-  for address in cities + parties + ["/?crowd=23"] {
+  own = [(9, 7), (5, 7), (9, 3)].map(((columns, rows)) => bare_party(columns, rows))
+  for address in cities + parties + own + ["/?crowd=23"] {
     tab.visit(address)
     expect can_be_played(tab, screen(width, height))
   }
@@ -169,4 +175,64 @@ test "sideways, the advice and the counts are a scroll away" {
   expect all_fit(tab, ".board, .desk, .advice, .countdown button", page)
   tab.tap("On 7, the ones and sevens surge.")
   expect tab.count(css(".peeked")) == 1
+}
+
+test "sideways, a private party's ending fits, and its other buttons are a scroll away" {
+  (width, height) = each(sideways_sizes)
+  tab = open_phone(bare_party(9, 7), width, height)
+  play_moves(tab, ">>>>>>>...")
+  expect tab.is_visible("Make a crowd") and can_be_played(tab, screen(width, height))
+  page = tab.bounding_box(css(".night"))
+  expect all_fit(tab, ".board, .desk, .advice, .countdown, .crowd-actions > *", page)
+}
+
+const editor_parts = ".stone, .verdict, .remark, .editor button, h1, nav"
+
+test "the editor's square, brushes and verdict are on the screen together, and keep still" {
+  set_time_limit(120s)
+  (width, height) = each([(390, 664), (360, 640), (900, 700), (1366, 768)] + sideways_sizes)
+  window = screen(width, height)
+  tab = open_phone("/?city=san_francisco", width, height)
+  tab.tap("Edit this crowd")
+  buttons = tab.bounding_boxes(css(".editor button"))
+  expect buttons.size == 18 + 4 + 4 and buttons.all(it => it.width >= 28.0 and it.height >= 36.0)
+  expect tab.bounding_boxes(css(".spot")).all(it => it.width >= 28.0)
+  expect all_fit(tab, editor_parts, window)
+
+  // These give the longest verdict, a narrow square, and the longest refusal.
+  for target in [
+    Text("Eraser"), spot(2, 5), "Robin", spot(9, 7), "Remove a column", "Remove a row",
+  ] {
+    tab.tap(target)
+    expect all_fit(tab, editor_parts, window)
+      and tab.bounding_boxes(css(".editor button")) == buttons
+    expect not tab.overflows_horizontally(css(".editor p, .editor button, .size"))
+  }
+
+  expect verdict(tab).starts_with("No way") and reason_shown(tab).ends_with("the bottom row.")
+}
+
+test "a crowd can be made and copied by taps, on a phone held either way" {
+  (width, height) = each((390, 664), (667, 375))
+  tab = open_phone("/", width, height)
+  for label in ["Cities", "Make a crowd", "Copy link"] { tab.tap(label) }
+  expect verdict(tab) == "23,622 ways to win." and tab.is_visible("Link copied.")
+  expect (tab.copied() else "").ends_with("?own=7x5-eeeeeee-eeeeeee-PeeeeeF-eeeeeee-eeeeeee")
+  for target in [Text("Hat 10"), "Facing right", spot(6, 3)] { tab.tap(target) }
+  expect verdict(tab) == always_swept_out
+    and tab.is_disabled("Play")
+    and tab.is_disabled("Copy link")
+  for target in [Text("Facing left"), spot(6, 3), spot(6, 3)] { tab.tap(target) }
+  expect verdict(tab) == "7,560 ways to win."
+  tab.tap("Undo")
+  expect is_at(tab, "Hat 10 facing right", 6, 3)
+  tab.tap("Undo")
+  expect verdict(tab) == "23,622 ways to win." and tab.is_disabled("Undo")
+}
+
+test "the Cities dialog shows Make a crowd without scrolling, on a laptop or an upright phone" {
+  (width, height) = each((390, 664), (1366, 768))
+  tab = open_phone("/", width, height)
+  tab.tap("Cities")
+  expect is_inside(tab.bounding_box("Make a crowd"), tab.bounding_box(css("dialog")))
 }
