@@ -1,9 +1,13 @@
+import random { Rng }
 import test_tabs { BrowserTab, css, open_tab }
 import ./draft { Draft }
+import ./crowd { Crowd }
 import ./editor_helpers { always_swept_out, dab, open_editor, reason_shown, spot, verdict }
 import ./helpers { crowd_of }
 import ./page_helpers { current_count, is_at, open_quiet_tab, play_moves, shows_crowd }
-import ./tour
+import ./plain { Cells }
+import ./tour { City }
+import ./words
 
 with test_tabs
 
@@ -126,3 +130,138 @@ test "with no room to save it, the draft can still be edited, and is saved once 
   tab.reload()
   expect tab.texts(css(".stage .hat-number")) == ["2", "3", "4"]
 }
+
+test "Undo reaches back past a thousand edits" {
+  set_time_limit(120s)
+  tab = open_editor()
+  tab.store(:local, "draft", `"5x3-eeeee-Pee10rF-eeeee"`)
+  for _ in 0..501 {
+    tab.click("Add a row")
+    tab.click("Remove a row")
+  }
+
+  for _ in 0..1001 { tab.press("z") }
+  expect tab.count(css(".stone")) == 20 and tab.is_enabled("Undo")
+}
+
+const buttons: List<Text> = ["Add a row", "Remove a row", "Add a column", "Remove a column"]
+
+// The ticket's rules, on the second version's cells. It's none for an edit that's refused.
+fn plain_resize(cells: Cells, button: Str) -> Cells? {
+  var after = copy cells
+  width = cells[0].size
+  match button {
+    "Add a row" => after.push(List<Role?>.filled(width, none))
+    "Remove a row" => after.truncate(cells.size - 1)
+    "Add a column" => for edit row in after { row.insert(width - 1, none) }
+    else => for edit row in after { _ = row.remove(width - 2) }
+  }
+
+  if 3 <= after.size <= 7 and 5 <= after[0].size <= 9 and has_both_friends(after) {
+    after
+  } else {
+    none
+  }
+}
+
+fn plain_paint(cells: Cells, paint_with: Role?, x: Int, y: Int) -> Cells? {
+  var after = copy cells
+  if paint_with is some(who) and who is :player | :friend {
+    (from_x, from_y) = try plain.find(cells, who)
+    after[from_y][from_x] = none
+    if x != from_x or after[y][x] is not none { return none }
+  }
+
+  after[y][x] = paint_with
+  if has_both_friends(after) { after } else { none }
+}
+
+fn has_both_friends(cells: Cells) -> Bool {
+  plain.find(cells, :player) is not none and plain.find(cells, :friend) is not none
+}
+
+fn pick_at_random(tab: BrowserTab, edit rng: Rng) -> Role? {
+  (number, way) = (rng.between(1, 10), Direction.all[rng.below(4)])
+  (labels, picked): (List<Text>, Role?) = match rng.below(8) {
+    0 => (["You"], Role.player)
+    1 => (["Robin"], Role.friend)
+    2 => (["Eraser"], none)
+    else => (["Hat {number}", "Facing {way.name}"], Role.reveler(number, way))
+  }
+
+  for label in labels { tab.click(label) }
+  picked
+}
+
+test "however edits, undoing, playing and links are mixed, the draft and its verdict are right" {
+  set_time_limit(120s)
+  var rng = random.new(each(1, 2, 3, 4, 5, 6))
+  tab = open_editor()
+
+  // Every draft that Undo or Redo can reach, and the index of the one that's shown.
+  var timeline: List<Cells> = [plain.cells_of(Draft.first().crowd())]
+  var now = 0
+  for _ in 0..60 {
+    var edited: Cells? = timeline[now]
+    match rng.below(24) {
+      0..=2 => {
+        tab.press("z")
+        now = max(now - 1, 0)
+        edited = timeline[now]
+      }
+      3..=4 => {
+        tab.press("y")
+        now = min(now + 1, timeline.size - 1)
+        edited = timeline[now]
+      }
+      5..=6 => if tab.is_enabled("Play") {
+        tab.click("Play")
+        expect shows_crowd(tab, crowd_in(timeline[now]))
+        play_moves(tab, ">.")
+        tab.press("z")
+        tab.back()
+      }
+      7 => {
+        tab.visit("/?own=5x3-eee3de-PeeeF-10reeee")
+        tab.click("Cities")
+        tab.click("Make a crowd")
+        (timeline, now) = ([timeline[now]], 0)
+      }
+      8 => {
+        city = City.all[rng.below(12)]
+        for label in ["Cities", city.title, "Edit this crowd"] { tab.click(label) }
+        edited = plain.cells_of(tour.puzzle_in(city).crowd)
+      }
+      9..=13 => {
+        button = buttons[rng.below(4)]
+        tab.click(button)
+        edited = plain_resize(timeline[now], button)
+        expect (reason_shown(tab) != "") == (edited is none)
+      }
+      else => {
+        width = timeline[now][0].size
+        (x, y) = (
+          [0, width - 1, rng.below(width), rng.below(width)][rng.below(4)],
+          rng.below(timeline[now].size),
+        )
+        edited = plain_paint(timeline[now], pick_at_random(tab, edit rng), x, y)
+        tab.click(spot(x + 1, y + 1))
+        expect (reason_shown(tab) != "") == (edited is none)
+      }
+    }
+
+    if edited is some(cells) and cells != timeline[now] {
+      now += 1
+      timeline.truncate(now)
+      timeline.push(cells)
+    }
+
+    expected = plain.verdict(timeline[now])
+    expect shows_crowd(tab, crowd_in(timeline[now])) and verdict(tab) == words.finding(expected)
+    expect tab.is_enabled("Play") == (expected is :ways(_))
+    expect tab.is_disabled("Undo") == (now == 0)
+      and tab.is_disabled("Redo") == (now == timeline.size - 1)
+  }
+}
+
+fn crowd_in(cells: Cells) -> Crowd { (Draft.of(cells) else panic("that's no draft")).crowd() }

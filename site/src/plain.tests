@@ -3,6 +3,7 @@
 import ./crowd { Crowd, Role }
 import ./game { Ending, Move }
 import ./grid { Direction }
+import ./verdict { Verdict }
 
 pub type Cells = List<List<Role?>>
 
@@ -48,8 +49,15 @@ pub fn ending(cells: Cells, counts_left: Int) -> Ending? {
   if spots_between == 0 { :together } else { :apart(spots_between) }
 }
 
+pub fn verdict(start: Cells) -> Verdict {
+  found = endings(start)
+  if found.get(:together) is some(count) { return :ways(count) }
+  misses = found.keys().filter_map(end => if end is :apart(steps) { steps } else { none })
+  :short(misses.min() else return :swept_out)
+}
+
 // How many sequences of moves lead to each ending. It plays all games at once, a count at a time.
-pub fn endings(start: Cells) -> Map<Ending, Int> {
+fn endings(start: Cells) -> Map<Ending, Int> {
   moves: List<Move> = [:step(:up), :step(:down), :stay, :step(:left), :step(:right)]
   var found = Map<Ending, Int>(), games = Map<Cells, Int>()
   games[start] = 1

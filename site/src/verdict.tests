@@ -18,20 +18,13 @@ test "being swept out on the very last count isn't an ending at midnight" {
   expect verdict_on(crowd_of("1> . . . . . . . . . F / P . . . . . . . . . .")) == :swept_out
 }
 
-fn plain_verdict(crowd: Crowd) -> Verdict {
-  endings = plain.endings(plain.cells_of(crowd))
-  if endings.get(:together) is some(count) { return :ways(count) }
-  misses = endings.keys().filter_map(ending => if ending is :apart(steps) { steps } else { none })
-  :short(misses.min() else return :swept_out)
-}
-
 test "it agrees with the second version of the rules on random squares" (seed: u32) {
   var rng = random.new(seed)
   crowd = random_crowd(edit rng)
-  expect verdict_on(crowd) == plain_verdict(crowd)
+  expect verdict_on(crowd) == plain.verdict(plain.cells_of(crowd))
 }
 
 test "and on every city" {
   crowd = tour.puzzle_in(each(City.all)).crowd
-  expect verdict_on(crowd) == plain_verdict(crowd)
+  expect verdict_on(crowd) == plain.verdict(plain.cells_of(crowd))
 }
