@@ -20,5 +20,7 @@ pub view CrowdActions() {
 
 view Share(query: Href) {
   <CopyLink class="ghost" query={query}/>
-  <p aria-live="polite">if sharing.is_copied { "Link copied." }</p>
+  <p aria-live="polite">
+    if sharing.is_copied { "Link copied." }
+  </p>
 }

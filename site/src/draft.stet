@@ -89,8 +89,6 @@ pub fn Draft.crowd(self) -> Crowd {
 
   var crowd = Crowd(@plaza())
   for y, row in @rows {
-    invariant @is_drawn_before(crowd, 0, y)
-
     for x, cell in row {
       invariant @is_drawn_before(crowd, x, y)
 

@@ -41,7 +41,11 @@ pub view Editor() {
 
 view Actions(can_be_won: Bool) {
   <div class="actions">
-    <button class="primary" disabled={not can_be_won} on.click={venue.throw_private_party(editing.draft)}>
+    <button
+      class="primary"
+      disabled={not can_be_won}
+      on.click={venue.throw_private_party(editing.draft)}
+    >
       <Icon name={icons.play}/>"Play"
     </button>
     <CopyLink class="share" query={venue.own_query(editing.draft)} disabled={not can_be_won}/>

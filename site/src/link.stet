@@ -63,8 +63,6 @@ fn read_rows(text: [u8], width: Int, height: Int) -> List<Row>? {
         and row_spelling(rows[0]).is_prefix_of(text[1..])
         and rows_spelling(rows[1..]) == text[1..][row_spelling(rows[0]).size..]
     }
-  } by {
-    prove if rows.size > 0 { rows == [rows[0]] + rows[1..] }
   }
 
   (row, rest) = try read_row(try text.strip_prefix("-"), width)
@@ -83,8 +81,6 @@ fn read_row(text: [u8], width: Int) -> (Row, [u8])? {
     if row.size > 0 {
       row_spelling(row) == cell_spelling(row[0]) + row_spelling(row[1..])
     }
-  } by {
-    prove if row.size > 0 { row == [row[0]] + row[1..] }
   }
 
   (cell, after_cell) = try read_cell(text)

@@ -34,8 +34,6 @@ proof fn passes_the_check(draft: Draft, crowd: Crowd) {
   claim crowd.head_count(:player) == 1 and crowd.head_count(:friend) == 1
   claim are_on_their_sides(crowd) and not Game(crowd).is_won_by(standing_still)
 
-  prove every guest in crowd.guests { draft.at(guest.spot) == guest.role }
-
   stands_alone(crowd, :player, Spot { x: 0, y: draft.player_row })
   stands_alone(crowd, :friend, Spot { x: draft.width() - 1, y: draft.friend_row })
   standing_never_wins(Game(crowd), standing_still)
@@ -45,10 +43,6 @@ proof fn stands_alone(crowd: Crowd, role: Role, spot: Spot) {
   require crowd.at(spot)?.role == role
   require every guest in crowd.guests { guest.role != role or guest.spot == spot }
   claim crowd.head_count(role) == 1
-
-  if crowd.guests.find_where(guest => guest.spot == spot) is some(at) {
-    count_differs_at(crowd.guests, at, guest => guest.role == role, _ => false)
-  }
 }
 
 spec fn are_on_their_sides(crowd: Crowd) -> Bool {
@@ -75,6 +69,7 @@ proof fn standing_never_wins(game: Game, moves: [Move]) {
   claim if replayed(game, moves) is some(last) { last.ending() != :together }
 
   if moves.size > 0 and game.after(:stay) is some(next) {
+    // A count is two beats, and the friends keep to their sides through each.
     rows = Beat { count: game.count(), axis: :rows }
     nobody_is_pushed_inward(game.crowd, rows)
     nobody_is_pushed_inward(surge.after_beat(game.crowd, rows), Beat { ..rows, axis: :columns })

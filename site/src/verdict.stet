@@ -102,7 +102,4 @@ proof fn no_move_is_left_out(verdict: Verdict, game: Game) {
 
   prove all_moves.sum(move => ways_after(game, move)) == ways_to_win(game)
   prove every move: Move { all_moves.has(move) }
-  prove every steps: Int {
-    can_miss_after(game, all_moves, steps) == can_end(game, :apart(steps))
-  }
 }
