@@ -11,6 +11,7 @@ import ./help { Help }
 import ./keys
 import ./play
 import ./report
+import ./sharing { CopyByHand }
 import ./sky { Confetti, Sky }
 import ./sound
 import ./targets { Targets }
@@ -33,6 +34,7 @@ view Page() {
       <p class="detour" role="alert">"That address doesn’t lead to a crowd, so here’s the tour."</p>
     }
     if venue.is_editing { <Editor/> } else { <Playing/> }
+    <CopyByHand/>
     if play.is_celebrating { <Confetti/> }
   </div>
 }

@@ -150,6 +150,6 @@ test "Space stands still, and doesn't also press the button that was last clicke
 
 test "random clicks never break the page" {
   set_time_limit(120s)
-  tab = open_tab(each("/", "/?party=lively&crowd=7"))
+  tab = open_tab(each("/", "/?party=lively&crowd=7", "/?editor"))
   tab.run_random_steps(60)
 }

@@ -30,6 +30,10 @@ action copy_link(query: Text) {
 
 pub view CopyLink(query: Href, ...button) {
   <button on.click={copy_link("{query}")} ...><Icon name={icons.link}/>"Copy link"</button>
+}
+
+// It's drawn apart from its button, so that tabbing in it doesn't count as tabbing to that.
+pub view CopyByHand() {
   if @refused is some(address) {
     <Modal class="by-hand" aria-label="Copy the link" on.close={@refused = none}>
       <header>
