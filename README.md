@@ -13,6 +13,8 @@ A tour of twelve cities follows midnight west, and teaches one trick at a time. 
 
 Space presses a button if you've tabbed to it. Dashed rings show where you and Robin are about to be shoved if you stand still. To see that for a step, point at it, or tab to it on the pad. They go back to standing still if that step is blocked, and after any move that isn't made on the pad.
 
+In the editor, the arrow keys choose a spot, and Space or Enter paints it. Tab reaches the brushes and the other buttons, and Z and Y undo and redo.
+
 It's written in Stet, whose pages are experimental, and has only been tried in Chromium. It needs Node 22.15 or later.
 
     stet run --watch    # serves it, and prints its address
@@ -39,7 +41,7 @@ It's written in Stet, whose pages are experimental, and has only been tried in C
 - A puzzle has exactly one player and one friend.
 - An address opens the crowd that it names, or the page says that it couldn't. One that has `city`, `own`, `party` or `crowd` but leads to no crowd opens the tour, with a notice that stays until a move is made or another crowd is opened. If it has `city`, that alone decides, and otherwise `own` alone does. `?editor` opens the editor, unless the address has one of those four. Other parameters are ignored.
 - An after-party's address always opens the same crowd, even in a later version of the page. So a new way of making crowds would need a new kind of address.
-- On a phone held sideways, the whole square, the count, the status line, the pad and the tools are on the first screen, and so are an ending and its button. The advice and the list of counts are below them. That's the layout of any window that's wider than it's tall, and is under 1000 pixels wide and 500 high.
+- On a phone held sideways, the whole square, the count, the status line, the pad and the tools are on the first screen, and so are an ending and its button. The advice, the list of counts, Edit this crowd and Copy link are below them. That's the layout of any window that's wider than it's tall, and is under 1000 pixels wide and 500 high.
 - Saving a win never removes a name from progress that can be read. A name that the page doesn't know is neither shown nor counted, and stays saved. Progress that can't be read at all starts afresh.
 
 ### A crowd of your own
@@ -55,6 +57,7 @@ And these are the editor's rules:
 - "Make a crowd", in the Cities dialog, opens your draft. The first is 7 columns by 5 rows, with only You and Robin, in row 3. "Edit this crowd" puts the start of the crowd that you're playing in place of your draft, as one edit.
 - You pick a brush, and then spots. A reveler replaces any reveler on the spot, and a friend can't be covered or erased. You move only to a free spot in the first column, and Robin only to one in the last.
 - The square has 5 to 9 columns and 3 to 7 rows. A row comes or goes at the bottom, and a column just left of Robin's. Its revelers go with it, and a row with a friend in it can't be removed.
+- Picking a hat or a facing picks the reveler's brush too. A spot is painted by a click or a tap, and not by dragging.
 - A refused edit says why, and that includes a size beyond the limits. Neither it nor one that changes nothing counts as an edit, so neither costs a Redo.
 - Undo and Redo go through all of this visit's edits, even after playing. A reload keeps the draft and drops its history. A saved draft that can't be read starts afresh, and costs no solved city.
 - A browser's tabs share one draft. An edit in one drops the others' histories, so that their Undo can't erase it.
@@ -84,7 +87,15 @@ For every game:
 
 Adding a win to the progress keeps every name that's there, marks that city as solved, and changes no other city. Reading and writing the browser's storage is only tested.
 
-Every crowd is checked before it's played: it has one player and one friend, they start on opposite sides, its solution is replayed and wins, and standing still is replayed and loses. The tour's crowds are checked as the page is built, and an after-party's at run time, as it's made. What's proved is that no `Puzzle` can exist without passing that check, that every win of one has a step in it, and that the check turns no fit crowd away.
+For a crowd of your own:
+
+- The verdict is exact for the crowd that it's given: its count of ways, its fewest steps short, or that no game reaches midnight with both friends. A draft's crowd has just the draft's guests, each on their spot.
+- Every draft has an allowed size, one You in the first column and one Robin in the last.
+- Painting or resizing is refused exactly when the rules above say so, and otherwise changes only what it should. Which reason is given is only tested.
+- A draft's spelling reads back as that very draft, and no other text reads as any draft. That the spelling is the one above, and stays so, is only tested.
+- A draft makes a private party exactly when its verdict has a way to win. The party has the draft's crowd and the true count of ways, and standing still never wins it.
+
+Every crowd is checked before it's played: it has one player and one friend, they start on opposite sides, its solution is replayed and wins, and standing still is replayed and loses. The tour's crowds are checked as the page is built, and an after-party's or a private party's at run time, as it's opened. What's proved is that no `Puzzle` can exist without passing that check, that every win of one has a step in it, and that the check turns no fit crowd away.
 
 The proofs stop at the values that the rules give to the page, and say nothing of what it does with them. They're about calls that return, so they don't rule out a panic or a long wait. They take the square's edges from the code's own `Plaza.has`.
 
@@ -99,6 +110,10 @@ The proofs stop at the values that the rules give to the page, and say nothing o
 - That a shared after-party address keeps its crowd. Four are read back from the page, and 101 of each turnout are held to a fingerprint.
 - That making an after-party comes to an end. A packed one took a tenth of a second typically, and 0.8 seconds at worst, in 924 tries, and the slowest of four hints in each took 0.06 seconds. Making one uses a quicker search than the hints do, which may pass over a crowd that can be won.
 - The page itself: what it draws and says, including each ending's words and each arrow, its addresses and saved progress, its layout at ten widths from 320 to 1920 pixels, and what's on the first screen of a sideways phone at four sizes. The tests win all twelve cities through its buttons.
+- That the editor shows the draft and its verdict, and that only edits change the draft. Mixes of edits, undo, redo, playing and opening links are compared with a plain editor, and each verdict with the second version of the rules. Other tests cover two tabs, full storage and a spoiled draft.
+- That Play and Copy link use the draft's address. test/clipboard.mjs has the browser refuse to copy.
+- That the editor works by keyboard and by taps, and fits the screen at eight sizes.
+- That the verdict keeps up. test/painting.mjs times the built page: an edit of San Francisco took 0.02 seconds. In the slowest crowd that a search could find, an edit took 0.07 seconds and a hint 0.05. A slower crowd may exist, and a phone will take longer.
 - That muted means silent. test/sound.mjs hears every note that the built page starts: none in a muted win or loss, and otherwise one on each count and then Auld Lang Syne.
 - That a player can see who steps next. test/looks.mjs reads the built page's pixels: just the twos are lit at Auckland's start, and every hat's number stands out at San Francisco's.
 - That a player can see the forecast. The same script finds your ring in Auckland, and Robin's cross in Paris in another color.
@@ -107,15 +122,17 @@ No test looks at the other colors or the skylines, or at the notes of a loss.
 
 ## The code
 
-It's all in site/src, where a file's tests and styles are beside it. A page test can't hear a note or see a pixel, so those tests are Node scripts in test/.
+It's all in site/src, where a file's tests and styles are beside it. A page test can't hear a note, see a pixel, time an edit or refuse a copy, so those tests are Node scripts in test/.
 
 | Part | Files |
 |-|-|
 | Rules | grid, crowd, surge, game, puzzle, progress |
 | Claims that have files of their own | surge_claims, stop_claims, winnable |
 | Crowds and their solutions | sketch, tour, tour_crowds, party, solver, hints |
+| A crowd of your own | draft, verdict, link, private_party |
 | What to show | scene, words, skyline |
-| State | play, venue, keys, sound |
-| Views | app, board, people, targets, forecast, controls, countdown, report, sky, clock, help, modal |
+| State | play, venue, keys, sound, editing, editor_keys, sharing |
+| Views | app, board, people, targets, forecast, controls, countdown, report, sky, clock, help, modal, crowd_actions |
+| The editor's views | editor, brushes, spots |
 
-It uses Stet's look, icons, dialog, shortcuts and undo. It leaves out toasts, since a hint or a broken address's notice has to stay until the player moves on, and tooltips, since anything that needs explaining has to be readable on a touch screen too.
+It uses Stet's look, icons, dialog, shortcuts and undo. It leaves out toasts, since a hint or a broken address's notice has to stay until the player moves on, and "Link copied." has to go as soon as the crowd changes. It leaves out tooltips, since anything that needs explaining has to be readable on a touch screen too, and list_keys, which moves along a list and not over a square.
