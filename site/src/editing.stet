@@ -34,6 +34,8 @@ task follow_venue {
   @refusal = none
 }
 
+pub fn drop_refusal() { @refusal = none }
+
 pub fn pick(brush: Role?) {
   @brush = brush
   @refusal = none

@@ -24,6 +24,7 @@ action copy_link(query: Text) {
   restart if running
 
   @is_copied = false
+  editing.drop_refusal()
   address = "{window.origin}{window.location.pathname}{query}"
   if await Clipboard.write(address) { @is_copied = true } else { @refused = address }
 }

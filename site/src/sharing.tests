@@ -24,6 +24,15 @@ test "the editor copies the draft's address, and says so until the draft changes
   expect not tab.is_visible("Link copied.")
 }
 
+test "an earlier refusal doesn't hide that the link was copied, nor the other way round" {
+  tab = open_editor()
+  dab(tab, ["Eraser"], 1, 3)
+  tab.click("Copy link")
+  expect tab.texts(css(".remark")) == ["Link copied."]
+  dab(tab, [], 1, 3)
+  expect tab.texts(css(".remark")) == ["You and Robin can’t be erased."]
+}
+
 test "the link opens what was drawn, in anybody's browser" {
   tab = open_quiet_tab("/")
   for button in ["Edit this crowd", "Remove a column", "Remove a column", "Copy link"] {
