@@ -23,6 +23,10 @@ It's written in Stet, whose pages are experimental, and has only been tried in C
     stet prove          # proves the claims
     stet release        # writes the site to site/dist
 
+## An open question
+
+Should a crowd of your own be playable if standing still wins it? Since the friends may start one step in, a reveler can shove them together with no help, as in `5x3-eeeee-PeeF5l-eeeee`. The ticket that allowed this says that such starts are played and shared like any other, but SPEC.md says that standing still never wins. For now the spec's rule stands: the editor keeps and judges that crowd, but won't play or share it.
+
 ## The rules
 
 [SPEC.md](SPEC.md) gives four: a reveler steps unaided exactly on the multiples of their hat, opposing pushes cancel, nobody shares a square, and every crowd has a checked solution while standing still never wins. These settle what it leaves open.
@@ -38,7 +42,7 @@ It's written in Stet, whose pages are experimental, and has only been tried in C
 - A tap takes its step at once, with no preview, since Undo is free.
 - A reload, Back, the editor or another crowd drops the game in progress, without asking. Going between two addresses of the same city or party doesn't.
 - A hint stays until the position changes.
-- A puzzle has exactly one player and one friend.
+- A puzzle has exactly one player and one friend. You start in one of the first two columns, and Robin in one of the last two, which counts as opposite sides. In the cities and after-parties, both start against the edge.
 - An address opens the crowd that it names, or the page says that it couldn't. One that has `city`, `own`, `party` or `crowd` but leads to no crowd opens the tour, with a notice that stays until a move is made or another crowd is opened. If it has `city`, that alone decides, and otherwise `own` alone does. `?editor` opens the editor, unless the address has one of those four. Other parameters are ignored.
 - An after-party's address always opens the same crowd, even in a later version of the page. So a new way of making crowds would need a new kind of address.
 - On a phone held sideways, the whole square, the count, the status line, the pad and the tools are on the first screen, and so are an ending and its button. The advice, the list of counts, Edit this crowd and Copy link are below them. That's the layout of any window that's wider than it's tall, and is under 1000 pixels wide and 500 high.
@@ -49,22 +53,23 @@ It's written in Stet, whose pages are experimental, and has only been tried in C
 These three must always hold:
 
 - The verdict is exactly true of the crowd on the screen.
-- A copied link opens exactly the crowd that was drawn, for anyone and for good, and every crowd that can be played can be won.
+- A copied link opens exactly the crowd that was drawn, for anyone and for good, and every crowd that can be played can be won, but not by standing still.
 - Only your edits change your draft. Playing, or opening someone's link, never does.
 
 And these are the editor's rules:
 
 - "Make a crowd", in the Cities dialog, opens your draft. The first is 7 columns by 5 rows, with only You and Robin, in row 3. "Edit this crowd" puts the start of the crowd that you're playing in place of your draft, as one edit.
-- You pick a brush, and then spots. A reveler replaces any reveler on the spot, and a friend can't be covered or erased. You move only to a free spot in the first column, and Robin only to one in the last.
-- The square has 5 to 9 columns and 3 to 7 rows. A row comes or goes at the bottom, and a column just left of Robin's. Its revelers go with it, and a row with a friend in it can't be removed.
+- You pick a brush, and then spots. A reveler replaces any reveler on the spot, and a friend can't be covered or erased. You move only to a free spot in the first two columns, and Robin only to one in the last two.
+- The square has 5 to 9 columns and 3 to 7 rows. A row comes or goes at the bottom, and a column just left of Robin's, wherever Robin is. Its revelers go with it, and a row with a friend in it can't be removed.
 - Picking a hat or a facing picks the reveler's brush too. A spot is painted by a click or a tap, and not by dragging.
 - A refused edit says why, and that includes a size beyond the limits. Neither it nor one that changes nothing counts as an edit, so neither costs a Redo.
 - Undo and Redo go through all of this visit's edits, even after playing. A reload keeps the draft and drops its history. A saved draft that can't be read starts afresh, and costs no solved city.
 - A browser's tabs share one draft. An edit in one drops the others' histories, so that their Undo can't erase it.
 - The verdict says how many sequences of ten allowed moves win. If none does, it gives the fewest steps short of any ending at midnight, or else says that one of you is always swept out. It's worked out with each edit, so it's never late.
-- Play and Copy link can be pressed only while there's a way to win. Play opens the crowd as a "Private party", at its own address, and Back returns to the editor. Winning one solves no city, even if it's a city's crowd.
+- If standing still throughout wins, it counts as one of the ways, and the verdict adds that the crowd can't be played. It's still saved, and can be edited further.
+- Play and Copy link can be pressed only while there's a way to win, and standing still isn't one. Play opens the crowd as a "Private party", at its own address, and Back returns to the editor. Winning one solves no city, even if it's a city's crowd.
 - Private parties and after-parties have Copy link too. It copies the crowd's whole address, without any other parameters, or shows it to copy by hand if the browser refuses.
-- An address such as `/?own=5x3-eee3de-PeeeF-10reeee` has the columns by the rows, and then each row from the top. `e` is an empty spot, `P` is You, `F` is Robin, and a reveler is a hat and `l`, `r`, `u` or `d`. Any other spelling, a crowd that the editor couldn't make, or one with no way to win, leads to no crowd.
+- An address such as `/?own=5x3-eee3de-PeeeF-10reeee` has the columns by the rows, and then each row from the top. `e` is an empty spot, `P` is You, `F` is Robin, and a reveler is a hat and `l`, `r`, `u` or `d`. Any other spelling, a crowd that the editor couldn't make, one with no way to win, or one that standing still wins, leads to no crowd.
 
 ## What's proved
 
