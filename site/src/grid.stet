@@ -49,6 +49,13 @@ pub data Plaza { width: u8, height: u8 }
 
 pub fn Plaza.has(self, spot: Spot) -> Bool { 0 <= spot.x < @width and 0 <= spot.y < @height }
 
+// The friends start on opposite sides: the player in the first two columns, and the friend in the
+// last two. In a plaza too narrow for that, neither side reaches past the middle.
+pub fn Plaza.is_player_side(self, spot: Spot) -> Bool { spot.x < @side_width() }
+pub fn Plaza.is_friend_side(self, spot: Spot) -> Bool { spot.x >= Int(@width) - @side_width() }
+
+fn Plaza.side_width(self) -> Int { min(2, Int(@width) / 2) }
+
 // How many spots there are between this one and the edge.
 pub fn Plaza.room_ahead(self, spot: Spot, direction: Direction) -> Int {
   match direction {

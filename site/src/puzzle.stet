@@ -1,5 +1,5 @@
 // A crowd that's fit to be played. The page shows no other kind.
-import ./crowd { Crowd, Role }
+import ./crowd { Crowd }
 import ./game { Game, Move }
 
 pub const standing_still: List<Move> = List.filled(10, Move.stay)
@@ -14,7 +14,7 @@ pub type Puzzle { pub readonly crowd: Crowd, pub readonly solution: List<Move> }
   }
 
   claim not Game(@crowd).is_won_by(standing_still)
-  claim @crowd.spot_of(:player)?.x == 0 and @crowd.spot_of(:friend)?.x == @crowd.plaza.width - 1
+  claim starts_on_opposite_sides(@crowd)
   claim @crowd.guests.count(guest => guest.role == :player) == 1
   claim @crowd.guests.count(guest => guest.role == :friend) == 1
 
@@ -24,21 +24,30 @@ pub fn Puzzle.checked(take crowd: Crowd, take solution: List<Move>) -> Puzzle? {
   // The crowd that's played is the one that was offered, and no fit crowd is turned away.
   claim if result is some(puzzle) { puzzle.crowd == crowd and puzzle.solution == solution }
   claim (result is not none)
-    == (starts_in_column(crowd, :player, 0)
-      and starts_in_column(crowd, :friend, crowd.plaza.width - 1)
+    == (crowd.guests.count(guest => guest.role == :player) == 1
+      and crowd.guests.count(guest => guest.role == :friend) == 1
+      and starts_on_opposite_sides(crowd)
       and Game(crowd).is_won_by(solution)
       and not Game(crowd).is_won_by(standing_still))
 
   if crowd.head_count(:player) != 1 or crowd.head_count(:friend) != 1 { return none }
-  far_side = Int(crowd.plaza.width) - 1
-  if crowd.spot_of(:player)?.x != 0 or crowd.spot_of(:friend)?.x != far_side { return none }
+  (player, friend) = (try crowd.spot_of(:player), try crowd.spot_of(:friend))
+  if not crowd.plaza.is_player_side(player) or not crowd.plaza.is_friend_side(friend) {
+    return none
+  }
+
   start = Game(crowd)
   if not start.is_won_by(solution) or start.is_won_by(standing_still) { return none }
   Puzzle { crowd, solution }
 }
 
-// Whether exactly one guest has this role, and they stand in this column.
-spec fn starts_in_column(crowd: Crowd, role: Role, column: Int) -> Bool {
-  crowd.guests.count(guest => guest.role == role) == 1
-    and any guest in crowd.guests { guest.role == role and guest.spot.x == column }
+// Whether the player is in the first two columns and the friend in the last two, each in their own
+// half of the square.
+spec fn starts_on_opposite_sides(crowd: Crowd) -> Bool {
+  width = Int(crowd.plaza.width)
+  every guest in crowd.guests {
+    (guest.role != :player or (guest.spot.x <= 1 and guest.spot.x < width / 2))
+      and (guest.role != :friend
+        or (guest.spot.x >= width - 2 and guest.spot.x >= width - width / 2))
+  }
 }

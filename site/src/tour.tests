@@ -8,6 +8,11 @@ test "every city can be solved from scratch, but not by standing still" {
   expect not start.is_won_by(standing_still)
 }
 
+test "in every city, both friends start against the edge" {
+  crowd = puzzle_in(each(City.all)).crowd
+  expect crowd.spot_of(:player)?.x == 0 and crowd.spot_of(:friend)?.x == crowd.plaza.width - 1
+}
+
 test "as the advice says, Paris sweeps the friend out if the player does nothing" {
   var game = Game(puzzle_in(:paris).crowd)
   while game.after(:stay) is some(next) { game = next }
