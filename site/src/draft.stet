@@ -12,22 +12,24 @@ pub type Row = List<Role?>
 
 pub type Draft {
   pub readonly rows: List<Row>,
-  pub readonly player_row: Int,
-  pub readonly friend_row: Int,
+  pub readonly player: Spot,
+  pub readonly friend: Spot,
 }
-  claim is_laid_out(@rows, @player_row, @friend_row)
+  claim is_laid_out(@rows, @player, @friend)
 
-// Whether the square has a size that's allowed, with one player in its first column and one friend
-// in its last.
-pub spec fn is_laid_out(rows: [Row], player_row: Int, friend_row: Int) -> Bool {
+// Whether the square has a size that's allowed, with one player in its first two columns and one
+// friend in its last two.
+pub spec fn is_laid_out(rows: [Row], player: Spot, friend: Spot) -> Bool {
   3 <= rows.size <= 7
     and 5 <= rows[0].size <= 9
-    and 0 <= player_row < rows.size
-    and 0 <= friend_row < rows.size
+    and 0 <= player.x <= 1
+    and rows[0].size - 2 <= friend.x < rows[0].size
+    and 0 <= player.y < rows.size
+    and 0 <= friend.y < rows.size
     and every y, row in rows {
       row.size == rows[0].size and every x, cell in row {
-        (cell == :player) == (x == 0 and y == player_row)
-          and (cell == :friend) == (x == row.size - 1 and y == friend_row)
+        (cell == :player) == (x == player.x and y == player.y)
+          and (cell == :friend) == (x == friend.x and y == friend.y)
       }
     }
 }
@@ -45,23 +47,29 @@ pub fn Draft.of(take rows: List<Row>) -> Draft? {
     return none
   }
 
-  player_row = try rows.find_where(row => row[0] == :player)
-  friend_row = try rows.find_where(row => row[width - 1] == :friend)
+  plaza = Plaza { width: u8(width), height: u8(rows.size) }
+  (player, friend) = (try spot_in(rows, :player), try spot_in(rows, :friend))
+  if not plaza.is_player_side(player) or not plaza.is_friend_side(friend) { return none }
   for y, row in rows {
     for x, cell in row {
-      if (cell == :player) != (x == 0 and y == player_row) { return none }
-      if (cell == :friend) != (x == width - 1 and y == friend_row) { return none }
+      if (cell == :player) != (Spot { x, y } == player) { return none }
+      if (cell == :friend) != (Spot { x, y } == friend) { return none }
     }
   }
 
-  Draft { rows, player_row, friend_row }
+  Draft { rows, player, friend }
+}
+
+fn spot_in(rows: [Row], role: Role) -> Spot? {
+  y = try rows.find_where(row => row.has(role))
+  Spot { x: try rows[y].find(role), y }
 }
 
 pub fn Draft.first() -> Draft {
   var rows: List<Row> = List.filled(5, Row.filled(7, none))
   rows[2][0] = Role.player
   rows[2][6] = Role.friend
-  Draft { rows, player_row: 2, friend_row: 2 }
+  Draft { rows, player: Spot { x: 0, y: 2 }, friend: Spot { x: 6, y: 2 } }
 }
 
 pub fn Draft.from_crowd(crowd: Crowd) -> Draft? {
@@ -110,8 +118,8 @@ spec fn Draft.is_drawn_before(self, crowd: Crowd, x: Int, y: Int) -> Bool {
 pub type Refusal =
   | friend_covered
   | friend_erased
-  | not_first_column
-  | not_last_column
+  | not_player_side
+  | not_friend_side
   | spot_taken
   | too_many_columns
   | too_few_columns
@@ -125,8 +133,8 @@ pub fn Draft.painted(self, brush: Role?, spot: Spot) -> Draft {
   spec is_a_friend = brush is some(:player | :friend)
   claim succeeds
     == (@at(spot) == brush or match brush {
-      some(:player) => spot.x == 0 and @at(spot) is none
-      some(:friend) => spot.x == @width() - 1 and @at(spot) is none
+      some(:player) => spot.x <= 1 and @at(spot) is none
+      some(:friend) => spot.x >= @width() - 2 and @at(spot) is none
       else => @at(spot) is not some(:player | :friend)
     })
 
@@ -140,19 +148,19 @@ pub fn Draft.painted(self, brush: Role?, spot: Spot) -> Draft {
 
   present = @at(spot)
   if present == brush { return self }
-  var rows = copy @rows, player_row = @player_row, friend_row = @friend_row
+  var rows = copy @rows, player = @player, friend = @friend
   match brush {
     some(:player) => {
-      if spot.x != 0 { fail Refusal.not_first_column }
+      if not @plaza().is_player_side(spot) { fail Refusal.not_player_side }
       if present is not none { fail Refusal.spot_taken }
-      rows[player_row][spot.x] = none
-      player_row = spot.y
+      rows[player.y][player.x] = none
+      player = spot
     }
     some(:friend) => {
-      if spot.x != @width() - 1 { fail Refusal.not_last_column }
+      if not @plaza().is_friend_side(spot) { fail Refusal.not_friend_side }
       if present is not none { fail Refusal.spot_taken }
-      rows[friend_row][spot.x] = none
-      friend_row = spot.y
+      rows[friend.y][friend.x] = none
+      friend = spot
     }
     else => if present is some(:player | :friend) {
       fail if brush is none { Refusal.friend_erased } else { Refusal.friend_covered }
@@ -160,7 +168,7 @@ pub fn Draft.painted(self, brush: Role?, spot: Spot) -> Draft {
   }
 
   rows[spot.y][spot.x] = brush
-  Draft { rows, player_row, friend_row }
+  Draft { rows, player, friend }
 }
 
 pub fn Draft.with_row(self) -> Draft {
@@ -183,27 +191,30 @@ pub fn Draft.without_row(self) -> Draft {
 
   last = @height() - 1
   if @height() == fewest_rows { fail Refusal.too_few_rows }
-  if @player_row == last or @friend_row == last { fail Refusal.friend_in_row }
+  if @player.y == last or @friend.y == last { fail Refusal.friend_in_row }
   Draft { ..self, rows: @rows[..last] }
 }
 
-// A column comes or goes just left of the last, so both friends stay on their own sides.
+// A column comes or goes just left of the friend's, so each friend stays as far from their own
+// edge.
 pub fn Draft.with_column(self) -> Draft {
   claim succeeds == (@width() < 9)
   claim if succeeds {
     result.width() == @width() + 1 and result.height() == @height() and every y, row in @rows {
-      result.rows[y][@width() - 1] is none and result.rows[y].without(@width() - 1) == row
+      result.rows[y][@friend.x] is none and result.rows[y].without(@friend.x) == row
     }
   }
 
   if @width() == most_columns { fail Refusal.too_many_columns }
-  Draft { ..self, rows: @rows.map(row => row[..row.size - 1] + [none, row[row.size - 1]]) }
+  rows = @rows.map(row => row[..@friend.x] + [none] + row[@friend.x..])
+  Draft { ..self, rows, friend: @friend.next(:right) }
 }
 
 pub fn Draft.without_column(self) -> Draft {
   claim succeeds == (@width() > 5)
-  claim if succeeds { result.rows == @rows.map(row => row.without(@width() - 2)) }
+  claim if succeeds { result.rows == @rows.map(row => row.without(@friend.x - 1)) }
 
   if @width() == fewest_columns { fail Refusal.too_few_columns }
-  Draft { ..self, rows: @rows.map(row => row[..row.size - 2] + [row[row.size - 1]]) }
+  rows = @rows.map(row => row[..@friend.x - 1] + row[@friend.x..])
+  Draft { ..self, rows, friend: @friend.next(:left) }
 }

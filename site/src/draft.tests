@@ -27,10 +27,18 @@ test "a friend can't be covered or erased" {
 test "a friend moves only to a free spot on their own side" {
   moved = small.painted(:player, Spot { x: 0, y: 2 }).painted(:friend, Spot { x: 4, y: 2 })
   expect drawing(moved) == "2> . . 3v 4< / . . . 5^ . / P . . 6> F"
-  expect small.painted(:player, Spot { x: each(1, 4), y: 2 }) fails :not_first_column
-  expect small.painted(:friend, Spot { x: each(0, 3), y: 1 }) fails :not_last_column
+  expect small.painted(:player, Spot { x: each(2, 4), y: 2 }) fails :not_player_side
+  expect small.painted(:friend, Spot { x: each(0, 2), y: 1 }) fails :not_friend_side
   expect small.painted(:player, Spot { x: 0, y: 0 }) fails :spot_taken
-  expect small.painted(:friend, Spot { x: 4, y: 0 }) fails :spot_taken
+  expect small.painted(:friend, Spot { x: each(3, 4), y: 0 }) fails :spot_taken
+}
+
+test "a friend can move one step in from the edge and back, and leaves their old spot empty" {
+  edge = draft_of("P . . . . / 2> 3> . . . / . . . . F")
+  inner = edge.painted(:player, Spot { x: 1, y: 2 }).painted(:friend, Spot { x: 3, y: 0 })
+  expect drawing(inner) == ". . . F . / 2> 3> . . . / . P . . ."
+  expect inner.painted(:player, Spot { x: 0, y: 0 }).painted(:friend, Spot { x: 4, y: 2 }) == edge
+  expect edge.painted(:player, Spot { x: 1, y: 1 }) fails :spot_taken
 }
 
 test "painting a spot with what's on it changes nothing, and isn't refused" {
@@ -44,6 +52,12 @@ test "a column comes and goes just left of Robin's, with its revelers" {
   expect wide.painted(:reveler(7, :up), Spot { x: 4, y: 0 }).without_column() == small
   expect small.without_column() fails :too_few_columns
   expect wide.with_column().with_column().with_column().with_column() fails :too_many_columns
+}
+
+test "with Robin one step in, Robin's column and the one behind it keep their guests" {
+  inner = draft_of("2> . 3v 4v 5v 6v / . P . . F 7< / . . . 8^ 9^ 10^")
+  expect inner.with_column() == draft_of("2> . 3v 4v . 5v 6v / . P . . . F 7< / . . . 8^ . 9^ 10^")
+  expect inner.without_column() == draft_of("2> . 3v 5v 6v / . P . F 7< / . . . 9^ 10^")
 }
 
 test "a row comes and goes at the bottom, with its revelers but never with a friend" {
@@ -68,8 +82,10 @@ test "a crowd that the editor couldn't make can't be one" {
   sketch = each(
     "P . . . F / . . . . .",
     "P . . F / . . . . / . . . .",
-    ". P . . F / . . . . . / . . . . .",
-    "P . . F . / . . . . . / . . . . .",
+    ". . P . F / . . . . . / . . . . .",
+    "P . F . . / . . . . . / . . . . .",
+    "P P . . F / . . . . . / . . . . .",
+    "P . . F F / . . . . . / . . . . .",
     "P . . . F / P . . . . / . . . . .",
     "P . . . F / . . F . . / . . . . .",
   )

@@ -58,9 +58,9 @@ test "Edit this crowd takes its start as one edit, and each refusal has its reas
   auckland = tour.puzzle_in(:auckland).crowd
   expect shows_crowd(tab, auckland) and verdict(tab) == "969 ways to win."
   for (brush, column, row, reason) in [
-    ("You", 2, 2, "You start in the first column."),
+    ("You", 3, 2, "You start in one of the first two columns."),
     ("You", 1, 3, "That spot is taken. Pick a free one."),
-    ("Robin", 6, 4, "Robin starts in the last column."),
+    ("Robin", 5, 4, "Robin starts in one of the last two columns."),
     ("Reveler", 7, 4, "You and Robin can’t be covered."),
     ("Eraser", 1, 2, "You and Robin can’t be erased."),
   ] {
@@ -149,12 +149,12 @@ const buttons: List<Text> = ["Add a row", "Remove a row", "Add a column", "Remov
 // The ticket's rules, on the second version's cells. It's none for an edit that's refused.
 fn plain_resize(cells: Cells, button: Str) -> Cells? {
   var after = copy cells
-  width = cells[0].size
+  (robin_x, _) = try plain.find(cells, :friend)
   match button {
-    "Add a row" => after.push(List<Role?>.filled(width, none))
+    "Add a row" => after.push(List<Role?>.filled(cells[0].size, none))
     "Remove a row" => after.truncate(cells.size - 1)
-    "Add a column" => for edit row in after { row.insert(width - 1, none) }
-    else => for edit row in after { _ = row.remove(width - 2) }
+    "Add a column" => for edit row in after { row.insert(robin_x, none) }
+    else => for edit row in after { _ = row.remove(robin_x - 1) }
   }
 
   if 3 <= after.size <= 7 and 5 <= after[0].size <= 9 and has_both_friends(after) {
@@ -169,7 +169,8 @@ fn plain_paint(cells: Cells, paint_with: Role?, x: Int, y: Int) -> Cells? {
   if paint_with is some(who) and who is :player | :friend {
     (from_x, from_y) = try plain.find(cells, who)
     after[from_y][from_x] = none
-    if x != from_x or after[y][x] is not none { return none }
+    steps_in = if who == :player { x } else { cells[0].size - 1 - x }
+    if steps_in > 1 or after[y][x] is not none { return none }
   }
 
   after[y][x] = paint_with
@@ -241,7 +242,7 @@ test "however edits, undoing, playing and links are mixed, the draft and its ver
       else => {
         width = timeline[now][0].size
         (x, y) = (
-          [0, width - 1, rng.below(width), rng.below(width)][rng.below(4)],
+          [0, 1, width - 2, width - 1, rng.below(width), rng.below(width)][rng.below(6)],
           rng.below(timeline[now].size),
         )
         edited = plain_paint(timeline[now], pick_at_random(tab, edit rng), x, y)

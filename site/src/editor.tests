@@ -28,8 +28,9 @@ test "the brush in use is marked, and the reveler's is kept while another is use
 
 test "a refused edit says why, until the next one" {
   tab = open_editor()
-  dab(tab, ["You"], 2, 2)
-  expect reason_shown(tab) == "You start in the first column." and is_at(tab, "You", 1, 3)
+  dab(tab, ["You"], 3, 2)
+  expect reason_shown(tab) == "You start in one of the first two columns."
+    and is_at(tab, "You", 1, 3)
   dab(tab, [], 1, 2)
   expect reason_shown(tab) == "" and is_at(tab, "You", 1, 2)
 }

@@ -64,8 +64,8 @@ pub fn random_crowd(edit rng: Rng) -> Crowd {
 pub fn random_draft(edit rng: Rng) -> Draft {
   plaza = Plaza { width: u8(rng.between(5, 9)), height: u8(rng.between(3, 7)) }
   var crowd = Crowd(plaza)
-  _ = crowd.add(:player, Spot { x: 0, y: rng.below(plaza.height) })
-  _ = crowd.add(:friend, Spot { x: plaza.width - 1, y: rng.below(plaza.height) })
+  _ = crowd.add(:player, Spot { x: rng.below(2), y: rng.below(plaza.height) })
+  _ = crowd.add(:friend, Spot { x: plaza.width - 1 - rng.below(2), y: rng.below(plaza.height) })
   for _ in 0..rng.below(Int(plaza.width) * plaza.height) {
     spot = Spot { x: rng.below(plaza.width), y: rng.below(plaza.height) }
     hat: Hat = rng.between(1, 10)

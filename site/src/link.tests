@@ -7,6 +7,7 @@ test "a spelling keeps its crowd" {
   (text, sketch) = each(
     ("5x3-eee3de-PeeeF-10reeee", ". . . 3v . / P . . . F / 10> . . . ."),
     ("6x3-1l2r3u4d5lF-6r7u8d9l10u1d-Peeeee", "1< 2> 3^ 4v 5< F / 6> 7^ 8v 9< 10^ 1v / P . . . . ."),
+    ("5x3-2rPeee-eeeee-eeeF10l", "2> P . . . / . . . . . / . . . F 10<"),
   )
   expect read_draft(text) == draft_of(sketch) and spell(draft_of(sketch)) == text
 }
@@ -33,7 +34,8 @@ test "any other spelling is refused, and so is a crowd that the editor couldn't 
     "3x5-eeeee-PeeeF-eeeee",
     "5x3-eeeeee-PeeeF-eeee",
     "5x3-eeeee-PeeeF-eeeee-eeeee",
-    "5x3-eeeee-ePeeF-eeeee",
+    "5x3-eeeee-eePeF-eeeee",
+    "5x3-eeeee-PeFee-eeeee",
     "5x3-Peeee-PeeeF-eeeee",
     "5x3-eeeee-Peeee-eeeee",
     "4x3-eeee-PeeF-eeee",

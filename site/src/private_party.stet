@@ -34,8 +34,8 @@ proof fn passes_the_check(draft: Draft, crowd: Crowd) {
   claim crowd.head_count(:player) == 1 and crowd.head_count(:friend) == 1
   claim are_on_their_sides(crowd) and not Game(crowd).is_won_by(standing_still)
 
-  stands_alone(crowd, :player, Spot { x: 0, y: draft.player_row })
-  stands_alone(crowd, :friend, Spot { x: draft.width() - 1, y: draft.friend_row })
+  stands_alone(crowd, :player, draft.player)
+  stands_alone(crowd, :friend, draft.friend)
   standing_never_wins(Game(crowd), standing_still)
 }
 

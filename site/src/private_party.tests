@@ -45,7 +45,11 @@ test "a wrong spelling, or a crowd that can't be made or won, opens the tour wit
     "5x3-eee3de-PeeeF-10reeee.",
     "5x3-eee03de-PeeeF-eeeee",
     "5x3-eee11de-PeeeF-eeeee",
-    "5x3-eeeee-ePeeF-eeeee",
+    "5x3-eeeee-eePeF-eeeee",
+    "5x3-eeeee-PeFee-eeeee",
+    "5x3-eeeee-eFePe-eeeee",
+    "5x3-eeeee-PPeeF-eeeee",
+    "5x3-eeeee-Pe2rFe-eeeee",
     "5x3-Peeee-PeeeF-eeeee",
     "4x3-eeee-PeeF-eeee",
     "5x3-eeeee-Pee10rF-eeeee",
