@@ -2,7 +2,9 @@ import random { Rng }
 import test_tabs { BrowserTab, css, open_tab }
 import ./draft { Draft }
 import ./crowd { Crowd }
-import ./editor_helpers { always_swept_out, dab, open_editor, reason_shown, spot, verdict }
+import ./editor_helpers {
+  always_swept_out, but_standing_wins, dab, open_editor, reason_shown, spot, verdict,
+}
 import ./helpers { crowd_of }
 import ./page_helpers { current_count, is_at, open_quiet_tab, play_moves, shows_crowd }
 import ./plain { Cells }
@@ -196,11 +198,20 @@ fn pick_at_random(tab: BrowserTab, edit rng: Rng) -> Role? {
 
 test "however edits, undoing, playing and links are mixed, the draft and its verdict are right" {
   set_time_limit(120s)
-  var rng = random.new(each(1, 2, 3, 4, 5, 6))
+  seed = each(1..=8)
+  var rng = random.new(seed)
   tab = open_editor()
 
+  // Few drafts are won by standing still, so the last two runs start from one.
+  if seed > 6 { tab.store(:local, "draft", `"6x3-eeeeee-10rPeeF10l-eeeeee"`) }
+  start = if seed > 6 {
+    crowd_of(". . . . . . / 10> P . . F 10< / . . . . . .")
+  } else {
+    Draft.first().crowd()
+  }
+
   // Every draft that Undo or Redo can reach, and the index of the one that's shown.
-  var timeline: List<Cells> = [plain.cells_of(Draft.first().crowd())]
+  var timeline: List<Cells> = [plain.cells_of(start)]
   var now = 0
   for _ in 0..60 {
     var edited: Cells? = timeline[now]
@@ -258,8 +269,12 @@ test "however edits, undoing, playing and links are mixed, the draft and its ver
     }
 
     expected = plain.verdict(timeline[now])
-    expect shows_crowd(tab, crowd_in(timeline[now])) and verdict(tab) == words.finding(expected)
-    expect tab.is_enabled("Play") == (expected is :ways(_))
+    is_won_standing = plain.is_won_standing(timeline[now])
+    caveat = if is_won_standing { " {but_standing_wins}" } else { "" }
+    expect shows_crowd(tab, crowd_in(timeline[now]))
+      and verdict(tab) == "{words.finding(expected)}{caveat}"
+    expect tab.is_enabled("Play") == (expected is :ways(_) and not is_won_standing)
+    expect tab.is_enabled("Copy link") == tab.is_enabled("Play")
     expect tab.is_disabled("Undo") == (now == 0)
       and tab.is_disabled("Redo") == (now == timeline.size - 1)
   }

@@ -28,7 +28,7 @@ p { margin: 0 }
   font-weight: 600;
   line-height: 1.4;
 }
-.winnable { border-color: var(--gold); color: var(--gold); font-size: 1.15em }
+.playable { border-color: var(--gold); color: var(--gold); font-size: 1.15em }
 
 .actions { grid-area: actions; display: grid; grid-template-columns: 1fr 1fr; gap: 6px }
 .actions > :global(button), .size button { height: 42px; min-height: 0; padding: 0; touch-action: manipulation }
@@ -57,7 +57,7 @@ p { margin: 0 }
   h2 { position: absolute; grid-area: auto; width: 1px; height: 1px; overflow: hidden; clip-path: inset(50%) }
   .key-note { display: none }
   .verdict { align-self: stretch; min-height: 0; padding: 0 10px; font-size: 0.9rem; line-height: 1.2; text-align: center }
-  .winnable { font-size: 1.05rem }
+  .playable { font-size: 1.05rem }
   .remark { align-self: center; font-size: 0.8rem }
   .actions { grid-template-columns: repeat(4, auto); gap: 4px }
   .actions > :global(button), .size button { gap: 4px; height: 38px; font-size: 0.85rem }

@@ -5,6 +5,7 @@ import ./brushes { Brushes }
 import ./crowd { Crowd }
 import ./editing
 import ./game { first_count }
+import ./puzzle
 import ./scene { Figure, Scene }
 import ./sharing { CopyLink }
 import ./spots { Spots }
@@ -15,12 +16,16 @@ import ./words
 pub view Editor() {
   live crowd = editing.draft.crowd()
   live found = verdict.verdict_on(@crowd)
-  live can_be_won = @found is :ways(_)
+  live needs_no_step = puzzle.is_won_by_standing_still(@crowd)
+  live can_be_played = @found is :ways(_) and not @needs_no_step
 
   <main class="editor">
     <h2 tabindex="-1" autofocus>"Your crowd"</h2>
-    <p class="verdict" class.winnable={@can_be_won} role="status">{words.finding(@found)}</p>
-    <Actions can_be_won={@can_be_won}/>
+    <p class="verdict" class.playable={@can_be_played} role="status">
+      {words.finding(@found)}
+      if @needs_no_step { <span>" But standing still wins, so it can’t be played."</span> }
+    </p>
+    <Actions can_be_played={@can_be_played}/>
     <Sizes/>
     <div class="stage">
       <Board plaza={@crowd.plaza} scene={start_of(@crowd)}><Spots/></Board>
@@ -39,16 +44,16 @@ pub view Editor() {
   </main>
 }
 
-view Actions(can_be_won: Bool) {
+view Actions(can_be_played: Bool) {
   <div class="actions">
     <button
       class="primary"
-      disabled={not can_be_won}
+      disabled={not can_be_played}
       on.click={venue.throw_private_party(editing.draft)}
     >
       <Icon name={icons.play}/>"Play"
     </button>
-    <CopyLink class="share" query={venue.own_query(editing.draft)} disabled={not can_be_won}/>
+    <CopyLink class="share" query={venue.own_query(editing.draft)} disabled={not can_be_played}/>
     <button class="ghost" disabled={not editing.can_undo} on.click={editing.take_back()}>
       <Icon name={icons.undo_2}/>"Undo"
     </button>

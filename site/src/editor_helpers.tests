@@ -23,3 +23,5 @@ pub fn verdict(tab: BrowserTab) -> Text { tab.texts(css(".verdict[role=status]")
 pub fn reason_shown(tab: BrowserTab) -> Text { tab.texts(css(".refused")).join("") }
 
 pub const always_swept_out = "No way to Robin. One of you is always swept out."
+
+pub const but_standing_wins = "But standing still wins, so it can’t be played."

@@ -1,5 +1,5 @@
 import test_tabs { BoundingBox, BrowserTab, css, open_blank_tab, open_tab, role }
-import ./editor_helpers { always_swept_out, reason_shown, spot, verdict }
+import ./editor_helpers { always_swept_out, but_standing_wins, reason_shown, spot, verdict }
 import ./page_helpers { is_at, play_moves }
 import ./party { Turnout }
 import ./tour { City }
@@ -188,9 +188,12 @@ test "sideways, a private party's ending fits, and its other buttons are a scrol
 
 const editor_parts = ".stone, .verdict, .remark, .editor button, h1, nav"
 
+const editor_sizes: List<(Int, Int)> =
+  [(390, 664), (360, 640), (900, 700), (1366, 768)] + sideways_sizes
+
 test "the editor's square, brushes and verdict are on the screen together, and keep still" {
   set_time_limit(120s)
-  (width, height) = each([(390, 664), (360, 640), (900, 700), (1366, 768)] + sideways_sizes)
+  (width, height) = each(editor_sizes)
   window = screen(width, height)
   tab = open_phone("/?city=san_francisco", width, height)
   tab.tap("Edit this crowd")
@@ -210,6 +213,26 @@ test "the editor's square, brushes and verdict are on the screen together, and k
   }
 
   expect verdict(tab).starts_with("No way") and reason_shown(tab).ends_with("the bottom row.")
+}
+
+test "so do the words for a crowd that standing still wins, and for a friend who is too far in" {
+  set_time_limit(120s)
+  (width, height) = each(editor_sizes)
+  tab = open_phone("/?editor", width, height)
+  buttons = tab.bounding_boxes(css(".editor button"))
+  for target in [
+    Text("Robin"), spot(6, 3), "Hat 5", "Facing left", spot(7, 3), "You",
+    spot(2, 3), "Remove a column", "Robin", spot(4, 1),
+  ] {
+    tab.tap(target)
+  }
+
+  expect verdict(tab).ends_with(but_standing_wins) and reason_shown(tab).ends_with("two columns.")
+  expect all_fit(tab, editor_parts, screen(width, height))
+    and tab.bounding_boxes(css(".editor button")) == buttons
+  expect not tab.overflows_horizontally(css(".editor p"))
+  expect all_fit(tab, ".verdict span", tab.bounding_box(css(".verdict")))
+  expect not tab.bounding_box(css(".remark")).overlaps(tab.bounding_box(css(".brushes")))
 }
 
 test "a crowd can be made and copied by taps, on a phone held either way" {

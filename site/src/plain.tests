@@ -56,6 +56,12 @@ pub fn verdict(start: Cells) -> Verdict {
   :short(misses.min() else return :swept_out)
 }
 
+pub fn is_won_standing(start: Cells) -> Bool {
+  var cells = copy start
+  for count in reverse 1..=10 { cells = after_count(cells, count) }
+  ending(cells, 0) == :together
+}
+
 // How many sequences of moves lead to each ending. It plays all games at once, a count at a time.
 fn endings(start: Cells) -> Map<Ending, Int> {
   moves: List<Move> = [:step(:up), :step(:down), :stay, :step(:left), :step(:right)]

@@ -1,4 +1,4 @@
-// A draft that can be won, which is the only kind that an address opens.
+// A draft that can be won, but not by standing still, which is the only kind that an address opens.
 import ./crowd { Crowd, Role }
 import ./draft { Draft }
 import ./game { Game, Move, replayed }
@@ -20,7 +20,11 @@ pub fn PrivateParty.of(take draft: Draft) -> PrivateParty? {
   claim if result is some(party) { party.draft == draft }
 
   // So whenever the editor offers a link, it opens.
-  claim (result is not none) == can_be_won(Game(draft.crowd()))
+  spec start = Game((old draft).crowd())
+  claim (result is not none) == (can_be_won(start) and not start.is_won_by(standing_still))
+
+  // Standing still never wins from the edges, so there a way to win is enough.
+  claim if starts_at_the_edges(draft) { (result is not none) == can_be_won(start) }
 
   crowd = draft.crowd()
   :ways(ways) = verdict.verdict_on(crowd) else return none
@@ -29,14 +33,18 @@ pub fn PrivateParty.of(take draft: Draft) -> PrivateParty? {
   PrivateParty { draft, puzzle: try Puzzle.checked(crowd, solution), ways }
 }
 
+spec fn starts_at_the_edges(draft: Draft) -> Bool {
+  draft.player.x == 0 and draft.friend.x == draft.width() - 1
+}
+
 proof fn passes_the_check(draft: Draft, crowd: Crowd) {
   require draft.is_drawing_of(crowd)
   claim crowd.head_count(:player) == 1 and crowd.head_count(:friend) == 1
-  claim are_on_their_sides(crowd) and not Game(crowd).is_won_by(standing_still)
+  claim if starts_at_the_edges(draft) { not Game(crowd).is_won_by(standing_still) }
 
   stands_alone(crowd, :player, draft.player)
   stands_alone(crowd, :friend, draft.friend)
-  standing_never_wins(Game(crowd), standing_still)
+  if starts_at_the_edges(draft) { standing_never_wins(Game(crowd), standing_still) }
 }
 
 proof fn stands_alone(crowd: Crowd, role: Role, spot: Spot) {
@@ -45,7 +53,7 @@ proof fn stands_alone(crowd: Crowd, role: Role, spot: Spot) {
   claim crowd.head_count(role) == 1
 }
 
-spec fn are_on_their_sides(crowd: Crowd) -> Bool {
+spec fn are_at_the_edges(crowd: Crowd) -> Bool {
   crowd.plaza.width >= 5 and every guest in crowd.guests {
     (guest.role != :player or guest.spot.x == 0)
       and (guest.role != :friend or guest.spot.x == crowd.plaza.width - 1)
@@ -54,8 +62,8 @@ spec fn are_on_their_sides(crowd: Crowd) -> Bool {
 
 // Nobody can get behind a friend who is at the edge, so only a step brings either one inward.
 proof fn nobody_is_pushed_inward(crowd: Crowd, beat: Beat) {
-  require are_on_their_sides(crowd)
-  claim are_on_their_sides(surge.after_beat(crowd, beat))
+  require are_at_the_edges(crowd)
+  claim are_at_the_edges(surge.after_beat(crowd, beat))
 
   prove every guest in crowd.guests {
     (guest.role != :player or surge.landing(crowd, beat, guest.spot).x <= 0)
@@ -65,11 +73,11 @@ proof fn nobody_is_pushed_inward(crowd: Crowd, beat: Beat) {
 }
 
 proof fn standing_never_wins(game: Game, moves: [Move]) {
-  require are_on_their_sides(game.crowd) and every move in moves { move == :stay }
+  require are_at_the_edges(game.crowd) and every move in moves { move == :stay }
   claim if replayed(game, moves) is some(last) { last.ending() != :together }
 
   if moves.size > 0 and game.after(:stay) is some(next) {
-    // A count is two beats, and the friends keep to their sides through each.
+    // A count is two beats, and the friends keep to the edges through each.
     rows = Beat { count: game.count(), axis: :rows }
     nobody_is_pushed_inward(game.crowd, rows)
     nobody_is_pushed_inward(surge.after_beat(game.crowd, rows), Beat { ..rows, axis: :columns })

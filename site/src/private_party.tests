@@ -60,6 +60,11 @@ test "a wrong spelling, or a crowd that can't be made or won, opens the tour wit
   expect tab.texts(css(".brief h2")) == ["Auckland"] and has_notice(tab)
 }
 
+test "so does a crowd that standing still wins" {
+  tab = open_tab("/?own=5x3-eeeee-{each("PeeF5l", "10rPeFe", "ePeF10l")}-eeeee")
+  expect tab.texts(css(".brief h2")) == ["Auckland"] and has_notice(tab)
+}
+
 test "city alone decides if it's there, and otherwise own alone does" {
   (query, title, is_broken) = each(
     ("city=paris&own=5x3-eeeee-PeeeF-eeeee", "Paris", false),

@@ -4,6 +4,8 @@ import ./game { Game, Move }
 
 pub const standing_still: List<Move> = List.filled(10, Move.stay)
 
+pub fn is_won_by_standing_still(crowd: Crowd) -> Bool { Game(crowd).is_won_by(standing_still) }
+
 pub type Puzzle { pub readonly crowd: Crowd, pub readonly solution: List<Move> }
   claim Game(@crowd).is_won_by(@solution)
   // Every win has a step in it. This doesn't rely on `standing_still`, which the check uses.
@@ -36,8 +38,7 @@ pub fn Puzzle.checked(take crowd: Crowd, take solution: List<Move>) -> Puzzle? {
     return none
   }
 
-  start = Game(crowd)
-  if not start.is_won_by(solution) or start.is_won_by(standing_still) { return none }
+  if not Game(crowd).is_won_by(solution) or is_won_by_standing_still(crowd) { return none }
   Puzzle { crowd, solution }
 }
 

@@ -1,5 +1,5 @@
 import test_tabs { BrowserTab, css, open_tab }
-import ./editor_helpers { dab, open_editor, verdict }
+import ./editor_helpers { but_standing_wins, dab, open_editor, verdict }
 import ./helpers { crowd_of }
 import ./page_helpers {
   current_count, is_at, open_quiet_tab, play_moves, shows_crowd, win_by_hints,
@@ -55,6 +55,21 @@ test "Play and Copy link can be pressed only while there's a way to win" {
   dab(tab, ["Eraser"], 4, 2)
   dab(tab, [], 3, 2)
   expect tab.is_enabled("Play") and tab.is_enabled("Copy link")
+}
+
+test "a draft that standing still wins is judged and kept, but can't be played or shared" {
+  (own, ways, column) = each(("PeeF5l", "79,880", 5), ("10rPeFe", "51,650", 1))
+  tab = open_editor()
+  tab.store(:local, "draft", "\"5x3-eeeee-{own}-eeeee\"")
+  tab.reload()
+  expect verdict(tab) == "{ways} ways to win. {but_standing_wins}"
+  expect tab.is_disabled("Play") and tab.is_disabled("Copy link")
+  dab(tab, ["Eraser"], column, 2)
+  expect verdict(tab).ends_with("to win.")
+    and tab.is_enabled("Play")
+    and tab.is_enabled("Copy link")
+  tab.click("Undo")
+  expect tab.is_disabled("Play") and tab.is_disabled("Copy link")
 }
 
 test "Play goes to the crowd's address, and Back to the editor as it was left" {
