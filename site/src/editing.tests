@@ -6,7 +6,9 @@ import ./editor_helpers {
   always_swept_out, but_standing_wins, dab, open_editor, reason_shown, spot, verdict,
 }
 import ./helpers { crowd_of }
-import ./page_helpers { current_count, is_at, open_quiet_tab, play_moves, shows_crowd }
+import ./page_helpers {
+  current_count, is_at, open_quiet_tab, play_moves, shows_crowd, win_by_hints,
+}
 import ./plain { Cells }
 import ./tour { City }
 import ./words
@@ -85,6 +87,33 @@ test "Edit this crowd takes its start as one edit, and each refusal has its reas
 
   tab.back()
   expect current_count(tab) == 10
+}
+
+test "either of Auckland's friends can move one step in, and the spot has to be free" {
+  tab = open_quiet_tab("/")
+  tab.click("Edit this crowd")
+  dab(tab, ["You"], 2, 2)
+  expect is_at(tab, "You", 2, 2) and verdict(tab) == "10,988 ways to win."
+  tab.click("Undo")
+  dab(tab, ["Robin"], 6, 4)
+  expect verdict(tab) == "559 ways to win."
+  dab(tab, [], 7, 5)
+  expect reason_shown(tab) == "That spot is taken. Pick a free one." and is_at(tab, "Robin", 6, 4)
+}
+
+test "on the largest square, a shove from behind Robin makes a win that the hints find" {
+  tab = open_editor()
+  for button in ["Add a column", "Add a column", "Add a row", "Add a row"] { tab.click(button) }
+  dab(tab, ["You"], 2, 1)
+  dab(tab, ["Robin"], 9, 7)
+  expect verdict(tab) == "No way to Robin. At best you end 2 steps short."
+  dab(tab, [], 8, 7)
+  expect verdict(tab) == "No way to Robin. At best you end 1 step short."
+  dab(tab, ["Hat 10", "Facing left"], 9, 7)
+  expect verdict(tab) == "462 ways to win."
+  tab.click("Play")
+  win_by_hints(tab)
+  expect tab.is_visible("Happy New Year!")
 }
 
 test "a party's crowd can be edited too, and editing it again is no edit" {

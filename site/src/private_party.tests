@@ -19,6 +19,15 @@ test "an address opens its own crowd, which says how many ways it has, and can b
   expect tab.is_visible("Happy New Year!")
 }
 
+test "a friend may be one step in, and stays there in the editor" {
+  tab = open_tab("/?own=5x3-eeeee-ePeeF-eeeee")
+  expect tab.texts(css(".brief h2")) == ["Private party"]
+  expect tab.texts(css(".place")) == ["187,939 ways to win."]
+  tab.click("Edit this crowd")
+  expect tab.is_visible("Your crowd")
+  expect shows_crowd(tab, crowd_of(". . . . . / . P . . F / . . . . ."))
+}
+
 test "it has a forecast and hints" {
   tab = open_quiet_tab("/?own={auckland}")
   play_moves(tab, ">>v.")

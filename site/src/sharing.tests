@@ -97,6 +97,43 @@ test "Play goes to the crowd's address, and Back to the editor as it was left" {
   expect is_at(tab, "Hat 10 facing right", 1, 4) and verdict(tab) == "1 way to win."
 }
 
+fn open_editor_with_a_five_behind_robin() -> BrowserTab {
+  tab = open_editor()
+  dab(tab, ["Robin"], 6, 3)
+  expect verdict(tab) == "71,827 ways to win."
+  dab(tab, ["Hat 5", "Facing left"], 7, 3)
+  tab
+}
+
+test "a crowd that shoves Robin toward you is judged, shared, saved and played" {
+  tab = open_editor_with_a_five_behind_robin()
+  tab.click("Copy link")
+  expect copied_path(tab) == "/?own=7x5-eeeeeee-eeeeeee-PeeeeF5l-eeeeeee-eeeeeee"
+  expect verdict(tab) == "263,544 ways to win."
+  tab.reload()
+  bare = ". . . . . . ."
+  expect shows_crowd(tab, crowd_of("{bare} / {bare} / P . . . . F 5< / {bare} / {bare}"))
+
+  // The ring is on column 5, row 3.
+  tab.click("Play")
+  ring = css(".for-friend circle")
+  expect tab.attribute(ring, "cx") == "400" and tab.attribute(ring, "cy") == "200"
+  play_moves(tab, ">>........")
+  expect tab.is_visible("Happy New Year!") and is_at(tab, "You", 3, 3) and is_at(tab, "Robin", 4, 3)
+}
+
+test "its verdict and link follow a column that comes or goes just left of Robin's" {
+  tab = open_editor_with_a_five_behind_robin()
+  dab(tab, ["Hat 4", "Facing down"], 5, 1)
+  dab(tab, ["Hat 7", "Facing up"], 6, 5)
+  for button in ["Add a column", "Copy link"] { tab.click(button) }
+  expect verdict(tab) == "98,911 ways to win."
+  expect copied_path(tab) == "/?own=8x5-eeee4deee-eeeeeeee-PeeeeeF5l-eeeeeeee-eeeeee7ue"
+  for button in ["Undo", "Remove a column", "Copy link"] { tab.click(button) }
+  expect verdict(tab) == "307,038 ways to win."
+  expect copied_path(tab) == "/?own=6x5-eeeeee-eeeeee-PeeeF5l-eeeeee-eeee7ue"
+}
+
 test "a party copies its own address, whatever has been played or drawn" {
   address = each("/?party=busy&crowd=7", "/?own=5x3-eee3de-PeeeF-10reeee")
   tab = open_quiet_tab("{address}&from=chat#top")
