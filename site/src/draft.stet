@@ -47,6 +47,13 @@ pub fn Draft.of(take rows: List<Row>) -> Draft? {
     return none
   }
 
+  prove every draft: Draft {
+    if draft.rows == rows {
+      rows[draft.player.y][draft.player.x] == :player
+        and rows[draft.friend.y][draft.friend.x] == :friend
+    }
+  }
+
   plaza = Plaza { width: u8(width), height: u8(rows.size) }
   (player, friend) = (try spot_in(rows, :player), try spot_in(rows, :friend))
   if not plaza.is_player_side(player) or not plaza.is_friend_side(friend) { return none }
@@ -61,6 +68,14 @@ pub fn Draft.of(take rows: List<Row>) -> Draft? {
 }
 
 fn spot_in(rows: [Row], role: Role) -> Spot? {
+  claim (result is none) == every row in rows {
+    every cell in row { cell != role }
+  }
+
+  claim if result is some(spot) {
+    0 <= spot.y < rows.size and 0 <= spot.x < rows[spot.y].size and rows[spot.y][spot.x] == role
+  }
+
   y = try rows.find_where(row => row.has(role))
   Spot { x: try rows[y].find(role), y }
 }
@@ -189,6 +204,7 @@ pub fn Draft.without_row(self) -> Draft {
       and every cell in @rows[@height() - 1] { cell is not some(:player | :friend) })
   claim if succeeds { result.rows == @rows[..@height() - 1] }
 
+  prove @at(@player) == :player and @at(@friend) == :friend
   last = @height() - 1
   if @height() == fewest_rows { fail Refusal.too_few_rows }
   if @player.y == last or @friend.y == last { fail Refusal.friend_in_row }

@@ -23,7 +23,9 @@ pub view Editor() {
     <h2 tabindex="-1" autofocus>"Your crowd"</h2>
     <p class="verdict" class.playable={@can_be_played} role="status">
       {words.finding(@found)}
-      if @needs_no_step { <span>" But standing still wins, so it can’t be played."</span> }
+      if @needs_no_step {
+        <span>" But standing still wins, so it can’t be played."</span>
+      }
     </p>
     <Actions can_be_played={@can_be_played}/>
     <Sizes/>

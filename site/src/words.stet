@@ -58,8 +58,8 @@ pub fn finding(verdict: Verdict) -> Text {
 pub table reason(refusal: Refusal) -> Str {
   :friend_covered   => "You and Robin can’t be covered."
   :friend_erased    => "You and Robin can’t be erased."
-  :not_player_side => "You start in one of the first two columns."
-  :not_friend_side => "Robin starts in one of the last two columns."
+  :not_player_side  => "You start in one of the first two columns."
+  :not_friend_side  => "Robin starts in one of the last two columns."
   :spot_taken       => "That spot is taken. Pick a free one."
   :too_many_columns => "The square can have 9 columns at most."
   :too_few_columns  => "The square needs at least 5 columns."
