@@ -80,6 +80,8 @@ proof fn standing_never_wins(game: Game, moves: [Move]) {
     // A count is two beats, and the friends keep to the edges through each.
     rows = Beat { count: game.count(), axis: :rows }
     nobody_is_pushed_inward(game.crowd, rows)
+
+    // The prover can do without this one, but it's the other half of the argument.
     nobody_is_pushed_inward(surge.after_beat(game.crowd, rows), Beat { ..rows, axis: :columns })
     standing_never_wins(next, moves[1..])
   }
