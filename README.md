@@ -95,12 +95,13 @@ Adding a win to the progress keeps every name that's there, marks that city as s
 For a crowd of your own:
 
 - The verdict is exact for the crowd that it's given: its count of ways, its fewest steps short, or that no game reaches midnight with both friends. A draft's crowd has just the draft's guests, each on their spot.
-- Every draft has an allowed size, one You in the first column and one Robin in the last.
+- Every draft has an allowed size, one You in the first two columns and one Robin in the last two.
 - Painting or resizing is refused exactly when the rules above say so, and otherwise changes only what it should. Which reason is given is only tested.
 - A draft's spelling reads back as that very draft, and no other text reads as any draft. That the spelling is the one above, and stays so, is only tested.
-- A draft makes a private party exactly when its verdict has a way to win. The party has the draft's crowd and the true count of ways, and standing still never wins it.
+- A draft makes a private party exactly when it has a way to win, and standing still isn't one. The party has the draft's crowd and the true count of ways.
+- With both friends against the edge, as in every older link, standing still can't win. So such a draft makes a party whenever it has a way to win.
 
-Every crowd is checked before it's played: it has one player and one friend, they start on opposite sides, its solution is replayed and wins, and standing still is replayed and loses. The tour's crowds are checked as the page is built, and an after-party's or a private party's at run time, as it's opened. What's proved is that no `Puzzle` can exist without passing that check, that every win of one has a step in it, and that the check turns no fit crowd away.
+Every crowd is checked before it's played: it has one player and one friend, they start on opposite sides and at most one step in, its solution is replayed and wins, and standing still is replayed and loses. The tour's crowds are checked as the page is built, and an after-party's or a private party's at run time, as it's opened. What's proved is that no `Puzzle` can exist without passing that check, that every win of one has a step in it, and that the check turns no fit crowd away.
 
 The proofs stop at the values that the rules give to the page, and say nothing of what it does with them. They're about calls that return, so they don't rule out a panic or a long wait. They take the square's edges from the code's own `Plaza.has`.
 
@@ -112,13 +113,14 @@ The proofs stop at the values that the rules give to the page, and say nothing o
 - What Space does. Over mixes of keys, clicks and taps, it has to do just what pressing the tabbed button does in a second tab, or else stand still, and on the pad it has to make the move that the rings showed.
 - That mixes of good, broken and missing parameters open the crowd that they name or show the notice, and that random lists of saved names are counted rightly and outlast a win.
 - The scene between a turn's first and last, and the forecast's routes, which are compared with the second version on winning and losing moves. In random games, each guest's pose during a surge has to fit what happens to them, and each stopped reveler has to have a spark.
+- That the cities' friends start against the edge.
 - That a shared after-party address keeps its crowd. Four are read back from the page, and 101 of each turnout are held to a fingerprint.
 - That making an after-party comes to an end. A packed one took a tenth of a second typically, and 0.8 seconds at worst, in 924 tries, and the slowest of four hints in each took 0.06 seconds. Making one uses a quicker search than the hints do, which may pass over a crowd that can be won.
 - The page itself: what it draws and says, including each ending's words and each arrow, its addresses and saved progress, its layout at ten widths from 320 to 1920 pixels, and what's on the first screen of a sideways phone at four sizes. The tests win all twelve cities through its buttons.
 - That the editor shows the draft and its verdict, and that only edits change the draft. Mixes of edits, undo, redo, playing and opening links are compared with a plain editor, and each verdict with the second version of the rules. Other tests cover two tabs, full storage and a spoiled draft.
-- That Play and Copy link use the draft's address. test/clipboard.mjs has the browser refuse to copy.
+- That Play and Copy link use the draft's address, and are off when it would lead to no crowd, and that the editor says so when standing still wins. test/clipboard.mjs has the browser refuse to copy.
 - That the editor works by keyboard and by taps, and fits the screen at eight sizes.
-- That the verdict keeps up. test/painting.mjs times the built page: an edit of San Francisco took 0.02 seconds. In the slowest crowd that a search could find, an edit took 0.07 seconds and a hint 0.05. A slower crowd may exist, and a phone will take longer.
+- That the verdict keeps up. test/painting.mjs times the built page: an edit of San Francisco took 0.02 seconds. In the slowest crowds that a search could find, an edit took up to 0.09 seconds and a hint up to 0.05. A slower crowd may exist, and a phone will take longer.
 - That muted means silent. test/sound.mjs hears every note that the built page starts: none in a muted win or loss, and otherwise one on each count and then Auld Lang Syne.
 - That a player can see who steps next. test/looks.mjs reads the built page's pixels: just the twos are lit at Auckland's start, and every hat's number stands out at San Francisco's.
 - That a player can see the forecast. The same script finds your ring in Auckland, and Robin's cross in Paris in another color.
