@@ -73,37 +73,37 @@ And these are the editor's rules:
 
 ## What's proved
 
-On each beat, for every crowd and count:
+The proofs are about the rules, and not the page. What it draws and says, what its buttons do, and how it uses the address and the browser's storage are only tested. The proofs don't rule out a crash or a long wait, and they trust the code's own test of whether a spot is inside the square.
+
+A count has two beats, one for the rows and one for the columns. A reveler is *called* if their hat divides the count. On each beat, for every crowd and count:
 
 - Nobody shares a square.
-- A reveler whose hat divides the count stays put on their beat if their push, passed along an unbroken line, reaches a called reveler who faces them, or a gap that a push from the other side reaches too. Otherwise they step forward. So neither of two pushes into one gap wins.
+- A called reveler steps forward on their beat, unless their push is opposed. A push passes along an unbroken line of guests. It's opposed if it reaches a called reveler who faces it, or a gap that a push from the other side reaches too. So neither of two pushes into one gap wins.
 - Anybody else moves exactly when the guest right behind them moves into their spot.
 - Nobody advances against a called reveler who faces them along an unbroken line, and no reveler is pushed backward on their own count.
 - Nobody moves more than one spot, appears, changes hats, or vanishes except over the edge.
 
 For every game:
 
-- A turn is your move, then the rows, then the columns, and the turns call each number from ten down to one. A count that's nobody's moves nobody.
+- A turn is your move, then the rows, then the columns, and the turns call each number from ten down to one. A count that calls no reveler moves nobody.
 - A move is refused only if the game is over, or it's a step onto a guest or out of the square. Your step takes you one spot that way, and moves nobody else.
 - A game is won exactly when ten moves have been made and the friends share an edge. A loss names a friend who is really gone, or else how many steps short you were.
-- A turn's scenes begin with your move, and end on the very crowd that the game goes on with, whether it wins or loses.
-- Before a count, the revelers who are marked as ready are exactly those whose hats divide it.
+- The scenes that animate a turn begin with your move, and end with everybody where the rules leave them.
+- Before a count, the revelers who are marked to be lit up are exactly those that it calls.
 - The solver finds a win exactly when there is one. A hint's move keeps a win within reach, and a hint to go back names the latest unfinished position that can be won.
 
-Adding a win to the progress keeps every name that's there, marks that city as solved, and changes no other city. Reading and writing the browser's storage is only tested.
+Adding a win to the progress keeps every name that's there, marks that city as solved, and changes no other city.
 
 For a crowd of your own:
 
-- The verdict is exact for the crowd that it's given: its count of ways, its fewest steps short, or that no game reaches midnight with both friends. A draft's crowd has just the draft's guests, each on their spot.
+- The verdict is exact, whether it gives the number of ways to win, gives the fewest steps short, or says that one of you is always swept out. The crowd that's made from a draft has just the draft's guests, each on their spot.
 - Every draft has an allowed size, one You in the first two columns and one Robin in the last two.
 - Painting or resizing is refused exactly when the rules above say so, and otherwise changes only what it should. Which reason is given is only tested.
-- A draft's spelling reads back as that very draft, and no other text reads as any draft. That the spelling is the one above, and stays so, is only tested.
+- A draft's spelling in a link reads back as that very draft, and no other text reads as any draft. That the spelling is the one above, so that old links keep their crowds, is only tested.
 - A draft makes a private party exactly when it has a way to win, and standing still isn't one. The party has the draft's crowd and the true count of ways.
-- With both friends against the edge, as in every older link, standing still can't win. So such a draft makes a party whenever it has a way to win.
+- If both friends start against the edge, standing still can't win. So such a draft makes a party whenever it has a way to win.
 
-Every crowd is checked before it's played: it has one player and one friend, they start on opposite sides and at most one step in, its solution is replayed and wins, and standing still is replayed and loses. The tour's crowds are checked as the page is built, and an after-party's or a private party's at run time, as it's opened. What's proved is that no `Puzzle` can exist without passing that check, that every win of one has a step in it, and that the check turns no fit crowd away.
-
-The proofs stop at the values that the rules give to the page, and say nothing of what it does with them. They're about calls that return, so they don't rule out a panic or a long wait. They take the square's edges from the code's own `Plaza.has`.
+Every crowd is checked before it's played. It has to have one You and one Robin, on opposite sides and at most one step in. Its solution is replayed and has to win, and standing still is replayed and has to lose. The cities are checked as the page is built, and a party as it's opened. It's proved that nothing becomes a puzzle without passing this check, that the check turns no fit crowd away, and that no puzzle can be won without taking a step.
 
 ## What's only tested
 
