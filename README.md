@@ -23,10 +23,6 @@ It's written in Stet, whose pages are experimental, and has only been tried in C
     stet prove          # proves the claims
     stet release        # writes the site to site/dist
 
-## An open question
-
-Should a crowd of your own be playable if standing still wins it? Since the friends may start one step in, a reveler can shove them together with no help, as in `5x3-eeeee-PeeF5l-eeeee`. The ticket that allowed this says that such starts are played and shared like any other, but SPEC.md says that standing still never wins. For now the spec's rule stands: the editor keeps and judges that crowd, but won't play or share it.
-
 ## The rules
 
 [SPEC.md](SPEC.md) gives four: a reveler steps unaided exactly on the multiples of their hat, opposing pushes cancel, nobody shares a square, and every crowd has a checked solution while standing still never wins. These settle what it leaves open.
@@ -39,6 +35,7 @@ Should a crowd of your own be playable if standing still wins it? Since the frie
 - One press of Space does one thing at most. It presses a button that the keyboard has tabbed to, and otherwise stands still. After an arrow key, a click or a tap, it stands still until the next Tab. The focus that an ending gives to its own button isn't tabbing, so one Space too many never skips an ending.
 - If the button that was tabbed to has gone gray, as Undo does at 10, Space does nothing. If it has gone altogether, as Try again does, Space stands still.
 - On a pad button that's been tabbed to, the rings forecast the move that Space would make, wherever the pointer is.
+- Z, Y, R and H go by the letter that's typed, and not by the key's place on the keyboard.
 - A tap takes its step at once, with no preview, since Undo is free.
 - A reload, Back, the editor or another crowd drops the game in progress, without asking. Going between two addresses of the same city or party doesn't.
 - A hint stays until the position changes.

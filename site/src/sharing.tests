@@ -72,6 +72,17 @@ test "a draft that standing still wins is judged and kept, but can't be played o
   expect tab.is_disabled("Play") and tab.is_disabled("Copy link")
 }
 
+test "nor can one that has just been drawn" {
+  tab = open_editor()
+  dab(tab, ["You"], 1, 2)
+  dab(tab, ["Robin"], 6, 2)
+  for noun in ["row", "row", "column", "column"] { tab.click("Remove a {noun}") }
+  dab(tab, ["Hat 5", "Facing left"], 5, 2)
+  expect tab.stored(:local, "draft") == "\"5x3-eeeee-PeeF5l-eeeee\""
+  expect verdict(tab) == "79,880 ways to win. {but_standing_wins}"
+  expect tab.is_disabled("Play") and tab.is_disabled("Copy link")
+}
+
 test "Play goes to the crowd's address, and Back to the editor as it was left" {
   tab = open_quiet_tab("/?city=san_francisco")
   tab.click("Edit this crowd")
