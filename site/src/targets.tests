@@ -1,5 +1,10 @@
 import test_tabs { BrowserTab, css, open_blank_tab, wait }
-import ./page_helpers { current_count, is_at }
+import ./game { all_moves }
+import ./helpers { draft_of, played }
+import ./link
+import ./page_helpers { current_count, is_at, press_moves }
+import ./plain
+import ./words
 
 with test_tabs
 
@@ -46,4 +51,49 @@ test "a press during a surge counts from where the surge leaves the player" {
   if fourth_move is some(move) { moves.push(move) }
   expect tab.texts(css(".past small")) == moves and current_count(tab) == 10 - moves.size
   expect is_at(tab, "You", ends_in_column, 3)
+}
+
+// A crowd, and moves that start a surge in it. In turn, they have sparks on the free spots beside
+// the player, a shove along a row and then down a column, a reveler who leaves a spot and one who
+// takes one, and the game's last surge.
+const surges: List<(Text, Text)> = [
+  ("1> . 1< . . / . P . . F / 1> . 1< . .", "."),
+  (". . 10v . . / 10> P . . F / . . . . .", "."),
+  (". 2> . . . / . P . . F / 2> . . . .", "."),
+  (". . . . . / P . . . F / . . . . .", ".........>"),
+]
+
+test "at any moment of a surge or after it, a spot makes just the move that leads there" {
+  set_time_limit(120s)
+  (crowd, moves) = each(surges)
+  pointer = each(Pointer.all)
+  tab = open_square("/?own={link.spell(draft_of(crowd))}")
+  game = played(crowd, moves)
+  cells = plain.cells_of(game.crowd)
+  press_moves(tab, moves[..moves.size - 1])
+
+  // A turn has up to three scenes, of 260 ms each.
+  for delay in [0ms, 300ms, 600ms, 900ms] {
+    for row in 1..=3 {
+      for column in 1..=4 {
+        leading_there = all_moves.filter(move => {
+          after = plain.after_move(cells, move) else return false
+          game.count() > 0 and plain.find(after, :player) == (column - 1, row - 1)
+        })
+
+        press_moves(tab, moves[moves.size - 1..])
+        wait(delay)
+        press_spot(tab, pointer, column, row)
+        expect tab.texts(css(".past small")) == (game.moves + leading_there).map(words.move_name)
+        for _ in 0..=leading_there.size { tab.press("z") }
+      }
+    }
+  }
+}
+
+test "so two quick presses on one spot step there and then stand still" {
+  tab = open_square("/?city=auckland")
+  tab.point_at(css(".board"), 100.0, 100.0)
+  tab.double_click(css(".board"))
+  expect tab.texts(css(".past small")) == ["Step right", "Stand still"]
 }
