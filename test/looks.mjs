@@ -22,7 +22,7 @@ const range = (from, to) => Array.from({ length: to - from }, (_, at) => from + 
 
 // Waits until the crowd has stopped, and nothing is still fading in or out.
 async function settle(tab) {
-  await tab.waitFor(".target")
+  await tab.waitFor(".forecast")
   await until(() => tab.run(() => document.getAnimations().length === 0))
 }
 

@@ -122,10 +122,8 @@ view Stage() {
     key={venue.here}
   >
     <Board plaza={play.game.crowd.plaza} scene={play.shown}>
-      if play.is_settled {
-        <Targets/>
-        <Forecast/>
-      }
+      <Targets/>
+      if play.is_settled { <Forecast/> }
     </Board>
   </div>
 }

@@ -9,6 +9,7 @@ path {
   stroke-linecap: round;
   stroke-linejoin: round;
 }
+.unseen { opacity: 0 }
 .hinted { color: var(--hint) }
 .hinted rect { fill-opacity: 0.3; stroke: currentColor; stroke-width: 5 }
 .hinted path { stroke-opacity: 1 }
