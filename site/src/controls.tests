@@ -1,5 +1,5 @@
 import test_tabs { BrowserTab, css, open_tab }
-import ./page_helpers { is_at, open_quiet_tab, play_moves }
+import ./page_helpers { current_count, is_at, open_phone, open_quiet_tab, play_moves }
 
 with test_tabs
 
@@ -54,4 +54,19 @@ test "just the steps that can't be taken are dimmed" {
   dimmed =
     pad.map(it => it.0).filter(label => tab.count(css(".blocked[aria-label='{label}']")) == 1)
   expect dimmed == ["Step left", "Step down"]
+}
+
+test "after an ending, two clicks on Undo take back two moves" {
+  set_time_limit(120s)
+  (width, height) = each((1280, 800), (1366, 650), (390, 800))
+  tab = open_phone("/?city=auckland", width, height)
+  play_moves(tab, each("..........", ">>v......."))
+  expect tab.count(css(".result")) == 1
+  tab.hover("Undo")
+  for _ in 0..2 {
+    tab.pointer_down()
+    tab.pointer_up()
+  }
+
+  expect tab.count(css(".past")) == 8 and current_count(tab) == 2 and tab.is_enabled("Redo")
 }

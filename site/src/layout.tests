@@ -1,6 +1,6 @@
-import test_tabs { BoundingBox, BrowserTab, css, open_blank_tab, open_tab, role }
+import test_tabs { BoundingBox, BrowserTab, css, open_tab, role }
 import ./editor_helpers { always_swept_out, but_standing_wins, reason_shown, spot, verdict }
-import ./page_helpers { is_at, play_moves }
+import ./page_helpers { is_at, open_phone, play_moves }
 import ./party { Turnout }
 import ./tour { City }
 
@@ -73,16 +73,6 @@ test "a broken address's notice is on the first screen, hides no words, and move
     tab.press("right")
     expect tab.count(role(:alert)) == 0 and tab.bounding_boxes(css(".board, .pad")) == before
   }
-}
-
-fn open_phone(address: Str, width: Int, height: Int) -> BrowserTab {
-  tab = open_blank_tab()
-  tab.add_touch_screen()
-  tab.set_reduced_motion(true)
-  tab.resize(width, height)
-  tab.visit(address)
-  tab.tap("Mute")
-  tab
 }
 
 // Whether each match is wholly on the screen, and none covers another.

@@ -1,10 +1,20 @@
-import test_tabs { BrowserTab, css, open_tab, role, wait }
+import test_tabs { BrowserTab, css, open_blank_tab, open_tab, role, wait }
 import ./crowd { Crowd, Guest }
 
 // Sound would move a test from the simulated browser to Chromium, which is slower.
 pub fn open_quiet_tab(address: Str) -> BrowserTab {
   tab = open_tab(address)
   tab.click("Mute")
+  tab
+}
+
+pub fn open_phone(address: Str, width: Int, height: Int) -> BrowserTab {
+  tab = open_blank_tab()
+  tab.add_touch_screen()
+  tab.set_reduced_motion(true)
+  tab.resize(width, height)
+  tab.visit(address)
+  tab.tap("Mute")
   tab
 }
 
