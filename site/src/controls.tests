@@ -1,4 +1,4 @@
-import test_tabs { BrowserTab, css, open_tab }
+import test_tabs { BrowserTab, css, open_tab, wait }
 import ./page_helpers { current_count, is_at, open_phone, open_quiet_tab, play_moves }
 
 with test_tabs
@@ -69,4 +69,45 @@ test "after an ending, two clicks on Undo take back two moves" {
   }
 
   expect tab.count(css(".past")) == 8 and current_count(tab) == 2 and tab.is_enabled("Redo")
+}
+
+// Wide, upright and sideways, each both roomy and cramped.
+const sizes: List<(Int, Int)> = [
+  (1280, 800), (900, 560), (390, 800), (390, 700), (320, 568), (800, 390), (667, 331),
+]
+
+// A city, and the moves before a Space that ends its game. They have each kind of ending.
+const last_moves: List<(Text, Text)> = [
+  ("auckland", "........."), ("auckland", ">>v......"), ("paris", ".."), ("new_york", "."),
+]
+
+test "tools that are in sight keep still, whatever ending or message comes or goes" {
+  set_time_limit(120s)
+  (width, height) = each(sizes)
+  tab = open_phone("/", width, height)
+  for (city, moves) in last_moves {
+    tab.visit("/?city={city}")
+    play_moves(tab, moves)
+
+    // The page is scrolled just enough to show the top of the tools, and then to its end.
+    for scroll in [tab.bounding_box(css(".tools")).y + 30.0 - F64(height), 2000.0] {
+      tab.scroll_by(css("h1"), 0.0, scroll)
+      tools = tab.bounding_boxes(css(".tools button"))
+      for key in ["h", "left", "space", "h", "z", "y", "z"] {
+        tab.press(key)
+        expect tab.bounding_boxes(css(".tools button")) == tools
+        wait(2s)
+        expect tab.bounding_boxes(css(".tools button")) == tools
+      }
+    }
+  }
+}
+
+test "but if the tools are out of sight, the page scrolls to show an ending" {
+  tab = open_phone("/?city=san_francisco", 360, 640)
+  expect tab.bounding_box(css(".tools")).y > 640.0
+  play_moves(tab, "..........")
+  wait(1s)
+  card = tab.bounding_box(css(".result"))
+  expect card.y >= 0.0 and card.y + card.height <= 640.5
 }
