@@ -55,8 +55,8 @@ main {
 .advice { color: var(--dim); line-height: 1.4 }
 .goal b { color: var(--rose) }
 .stage { grid-area: stage; min-height: 0 }
-.desk { grid-area: desk; display: grid; gap: 12px; align-content: start; align-items: center }
-.key-note { margin: 0; color: var(--dim); font-size: 0.8rem; text-align: center }
+.desk { grid-area: desk; display: grid; grid-template: "news" "pad" "tools" "keys" / minmax(0, 1fr); gap: 12px; align-content: start }
+.key-note { grid-area: keys; margin: 0; color: var(--dim); font-size: 0.8rem; text-align: center }
 
 @media (width < 900px), (width < 1000px) and (height < 500px) and (orientation: landscape) {
   .night { grid-template-rows: 140px 1fr; height: auto; min-height: 100dvh }
@@ -80,7 +80,7 @@ main {
   .advice { grid-column: 1 / -1 }
   /* A narrow private party gets no more height than a city, so the pad stays within reach. */
   .stage :global(svg) { height: auto; max-height: min(90dvh, 80vw, 500px) }
-  .desk { grid-template-columns: 3fr 2fr; gap: 10px }
+  .desk { grid-template: "news news" "pad tools" / minmax(184px, 3fr) minmax(0, 2fr); gap: 10px }
 }
 
 /* On a phone held sideways, the sky and main's first two rows fill the screen. */
@@ -112,5 +112,5 @@ main {
   .place { grid-area: title; align-self: end; line-height: 1.2 }
   .advice { grid-area: advice }
   .stage :global(svg) { height: 100%; max-height: none }
-  .desk { display: flex; flex-direction: column; align-items: stretch; gap: 4px }
+  .desk { grid-template: "news" "pad" 1fr "tools" / minmax(0, 1fr); gap: 4px }
 }

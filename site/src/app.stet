@@ -44,6 +44,7 @@ view Playing() {
     <Brief/>
     <Stage/>
     <section class="desk">
+      <report.Room/>
       <report.Status/>
       if play.shown_ending is some(ending) {
         <report.Result ending={ending}/>

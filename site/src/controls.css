@@ -1,10 +1,11 @@
 button { touch-action: manipulation }
 
 .pad {
+  grid-area: pad;
   display: grid;
   grid-template: ". up ." 50px "left stay right" 50px ". down ." 50px / 58px 58px 58px;
   gap: 5px;
-  justify-content: center;
+  place-content: center;
 }
 .pad button {
   flex-direction: column;
@@ -25,7 +26,7 @@ button { touch-action: manipulation }
 [data-move="right"] { grid-area: right }
 [data-move="down"] { grid-area: down }
 
-.tools { display: grid; grid-template-columns: repeat(4, 1fr); gap: 2px }
+.tools { grid-area: tools; align-self: center; display: grid; grid-template-columns: repeat(4, 1fr); gap: 2px }
 .tools button { flex-direction: column; gap: 4px; height: 56px; padding: 0; font-size: 0.85rem }
 
 @media (hover: hover) {
@@ -37,7 +38,7 @@ button { touch-action: manipulation }
 }
 
 @media (width < 1000px) and (height < 500px) and (orientation: landscape) {
-  .pad { flex: 1; grid-template-rows: repeat(3, minmax(0, 50px)); gap: 4px; align-content: center; min-height: 0 }
+  .pad { grid-template-rows: repeat(3, minmax(0, 50px)); gap: 4px; min-height: 0 }
   .pad button { min-height: 0; font-size: 1rem; line-height: 1 }
   .tools { grid-template-columns: repeat(4, 1fr) }
   .tools button { gap: 2px; height: 40px; min-height: 0; font-size: 0.8rem; line-height: 1 }

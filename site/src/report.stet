@@ -1,13 +1,18 @@
 // How the game stands, in words.
+import browser
+import page
 import ./game { Ending }
 import ./hints { Hint }
 import ./play
 import ./venue
 import ./words
 
+const blocked_step = "You can only step onto a free spot. You can’t push. "
+const no_way = "There’s no way to Robin from here. "
+
 pub view Status() {
   <p class="news" role="status" class.sr-only={play.shown_ending is not none and play.hint is none}>
-    if play.was_blocked { "You can only step onto a free spot. You can’t push. " }
+    if play.was_blocked { {blocked_step} }
     if play.hint is some(hint) {
       <Advice hint={hint}/>
     } else if play.shown_ending is some(ending) {
@@ -28,20 +33,42 @@ view Advice(hint: Hint) {
       "That leads to Robin."
     }
     :go_back(count) => {
-      "There’s no way to Robin from here. "
+      {no_way}
       <button class="link" on.click={play.rewind_to(count)}>"Rewind to {count}"</button>
     }
   }
 }
 
+// Unseen copies of the longest status and the longest loss keep room for whatever is said, in any
+// font and at any width. So no message or ending moves the tools.
+pub view Room() {
+  live loss = Ending.apart(13)
+
+  <p class="news-room" data-words="{blocked_step}{no_way}Rewind to 10"></p>
+  <div class="result-room">
+    <div class="headline" data-words={words.headline(@loss)}></div>
+    <p data-words={words.story(@loss)}></p>
+    <span class="button" data-words="Try again"></span>
+  </div>
+}
+
 pub view Result(ending: Ending) {
-  <section class="result" class.won={ending == :together}>
-    <h2>{words.headline(ending)}</h2>
+  // Scrolling would move any tools that are in sight.
+  task come_into_view {
+    await next_draw()
+    tools = page.rect(".tools") else return
+    if tools.y >= F64(Window.size().1) or tools.y + tools.height <= 0.0 {
+      Window.scroll_into_view("result")
+    }
+  }
+
+  <section id="result" class="result" class.won={ending == :together}>
+    <h2 class="headline">{words.headline(ending)}</h2>
     <p>{words.story(ending)}</p>
     if ending == :together {
       <Onward/>
     } else {
-      <button class="primary" autofocus on.click={play.start_over()}>"Try again"</button>
+      <NextButton on.press={play.start_over()}>"Try again"</NextButton>
     }
   </section>
 }
@@ -49,17 +76,20 @@ pub view Result(ending: Ending) {
 view Onward() {
   match venue.here {
     :city(city) => if city.next() is some(next) {
-      <button class="primary" autofocus on.click={venue.go_to(next)}>"On to {next.title}"</button>
+      <NextButton on.press={venue.go_to(next)}>"On to {next.title}"</NextButton>
     } else {
-      <button class="primary" autofocus on.click={venue.throw_party(:packed)}>
-        "To the after-party"
-      </button>
+      <NextButton on.press={venue.throw_party(:packed)}>"To the after-party"</NextButton>
     }
-    :party(party) => <button class="primary" autofocus on.click={venue.throw_party(party.turnout)}>
+    :party(party) => <NextButton on.press={venue.throw_party(party.turnout)}>
       "Another crowd"
-    </button>
-    :own(_) => <button class="primary" autofocus on.click={venue.open_editor()}>
-      "Make a crowd"
-    </button>
+    </NextButton>
+    :own(_) => <NextButton on.press={venue.open_editor()}>"Make a crowd"</NextButton>
   }
+}
+
+// It takes the focus without the scroll that autofocus would make.
+view NextButton(on.press, children: view()) {
+  <button class="primary" on.mount={element.focus(prevent_scroll: true)} on.click={on.press()}>
+    children()
+  </button>
 }
