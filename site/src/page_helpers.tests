@@ -36,6 +36,23 @@ pub fn play_moves(tab: BrowserTab, moves: Str) {
   wait(1s)
 }
 
+pub type Pointer = finger | mouse
+
+// Presses whatever is at a point of the target, which is given as for `point_at`.
+pub fn press_at(tab: BrowserTab, pointer: Pointer, target: Str, x: F64, y: F64) {
+  match pointer {
+    :finger => {
+      tab.finger_down(target, x, y)
+      tab.finger_up()
+    }
+    :mouse => {
+      tab.point_at(target, x, y)
+      tab.pointer_down()
+      tab.pointer_up()
+    }
+  }
+}
+
 // Presses Tab until this button has the focus, going backward for one in the masthead.
 pub fn tab_to(tab: BrowserTab, label: Str) {
   key = if tab.count(css("nav [aria-label='{label}']")) == 1 { "shift+tab" } else { "tab" }

@@ -1,5 +1,8 @@
-import test_tabs { css, wait }
-import ./page_helpers { open_quiet_tab, play_moves, press_moves, status }
+import test_tabs { BoundingBox, BrowserTab, becomes_true, css, wait }
+import ./page_helpers {
+  Pointer, current_count, open_phone, open_quiet_tab, play_moves, press_at, press_moves, status,
+  tally,
+}
 
 with test_tabs
 
@@ -63,4 +66,53 @@ test "until the last surge is over, the sky and the desk are the same for a win 
     expect tab.count(css(".firework, .confetti, .over, .celebrating")) == 0
     wait(50ms)
   }
+}
+
+// Presses whatever is now in the middle of this part of the window.
+fn press_place(tab: BrowserTab, pointer: Pointer, place: BoundingBox) {
+  night = tab.bounding_box(css(".night"))
+  x = place.x + place.width / 2.0 - night.x
+  y = place.y + place.height / 2.0 - night.y
+  press_at(tab, pointer, css(".night"), x, y)
+}
+
+fn tap_place_of_stand(tab: BrowserTab, times: Int, gap: Duration) {
+  tab.tap("Stand still")
+  stand = tab.bounding_box("Stand still")
+  for _ in 1..times {
+    wait(gap)
+    press_place(tab, :finger, stand)
+  }
+}
+
+const phones: List<(Int, Int)> = [(390, 664), (390, 800), (800, 390)]
+
+test "one tap too many on Stand doesn't skip a win, and a tap that's meant goes on" {
+  set_time_limit(120s)
+  (width, height) = each(phones)
+  tab = open_phone("/?city=auckland", width, height)
+  play_moves(tab, ">>v")
+  tap_place_of_stand(tab, 8, each(600ms, 300ms, 900ms))
+  expect tab.texts(css(".brief h2")) == ["Auckland"] and tab.is_visible("Happy New Year!")
+  wait(2s)
+  expect tab.is_visible("Happy New Year!") and tally(tab) == "1 of 12 cities solved"
+  tab.tap("On to Sydney")
+  expect tab.texts(css(".brief h2")) == ["Sydney"]
+}
+
+test "nor does it skip a loss" {
+  set_time_limit(120s)
+  (width, height) = each(phones)
+  tab = open_phone("/?city=auckland", width, height)
+  tap_place_of_stand(tab, 11, 600ms)
+  wait(2s)
+  expect tab.texts(css(".result > *")) == endings[2].2 and tab.count(css(".past")) == 10
+}
+
+test "but Enter works as soon as an ending appears" {
+  tab = open_quiet_tab("/?city=auckland")
+  press_moves(tab, "..........")
+  expect becomes_true(1s, () => tab.is_visible("Try again"))
+  tab.press("enter")
+  expect current_count(tab) == 10
 }

@@ -2,13 +2,11 @@ import test_tabs { BrowserTab, css, open_blank_tab, wait }
 import ./game { all_moves }
 import ./helpers { draft_of, played }
 import ./link
-import ./page_helpers { current_count, is_at, press_moves }
+import ./page_helpers { Pointer, current_count, is_at, press_at, press_moves }
 import ./plain
 import ./words
 
 with test_tabs
-
-type Pointer = finger | mouse
 
 // The crowd's moves are animated here.
 fn open_square(address: Str) -> BrowserTab {
@@ -21,18 +19,7 @@ fn open_square(address: Str) -> BrowserTab {
 
 // Presses whatever is in the middle of a spot. Columns and rows count from 1.
 fn press_spot(tab: BrowserTab, pointer: Pointer, column: Int, row: Int) {
-  (x, y) = (F64(column - 1) * 100.0, F64(row - 1) * 100.0)
-  match pointer {
-    :finger => {
-      tab.finger_down(css(".board"), x, y)
-      tab.finger_up()
-    }
-    :mouse => {
-      tab.point_at(css(".board"), x, y)
-      tab.pointer_down()
-      tab.pointer_up()
-    }
-  }
+  press_at(tab, pointer, css(".board"), F64(column - 1) * 100.0, F64(row - 1) * 100.0)
 }
 
 test "a press during a surge counts from where the surge leaves the player" {
