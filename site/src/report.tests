@@ -116,3 +116,51 @@ test "but Enter works as soon as an ending appears" {
   tab.press("enter")
   expect current_count(tab) == 10
 }
+
+// A game for each button that an ending can have.
+const finished_games: List<(Text, Text)> = [
+  ("/?city=paris", "..."),
+  ("/?city=auckland", ">>v......."),
+  ("/?city=san_francisco", ">.>.v>v>>^"),
+  ("/?party=lively&crowd=1", ">>^>.v>.>^"),
+  ("/?own=5x3-eeeee-PeeeF-eeeee", ">>>......."),
+]
+
+test "for a second, no press where the pad was changes an ending or its focus, and then one can" {
+  set_time_limit(120s)
+  (width, height, pointer) = each(
+    (1280, 800, Pointer.mouse),
+    (390, 800, Pointer.finger),
+    (320, 800, Pointer.mouse),
+    (667, 331, Pointer.finger),
+  )
+  tab = open_phone("/", width, height)
+  for (address, moves) in finished_games {
+    tab.visit(address)
+    pad = tab.bounding_boxes(css(".pad button"))
+    press_moves(tab, moves)
+    expect becomes_true(1s, () => tab.count(css(".result")) == 1)
+    ending = tab.screen()
+    button = tab.bounding_box(css(".result button"))
+    for delay in [0ms, 950ms] {
+      wait(delay)
+      for place in pad + [button] {
+        press_place(tab, pointer, place)
+        expect tab.screen() == ending and tab.is_focused(css(".result button"))
+      }
+    }
+
+    wait(600ms)
+    press_place(tab, pointer, button)
+    expect tab.count(css(".result")) == 0
+  }
+}
+
+test "nor does the page scroll in that second, and bring a tool under a finger that's on the square" {
+  tab = open_phone("/?city=san_francisco", 360, 640)
+  square = tab.bounding_box(css(".board"))
+  press_moves(tab, ">.>.v>v>>^")
+  expect becomes_true(1s, () => tab.count(css(".result")) == 1)
+  wait(950ms)
+  expect tab.bounding_box(css(".board")) == square
+}
