@@ -39,7 +39,8 @@ It's written in Stet, whose pages are experimental, and has only been tried in C
 - A tap takes its step at once, with no preview, since Undo is free.
 - A tap or click on the square makes the same move whether or not the crowd has finished moving. During a surge, it counts from where the surge leaves You. So two quick taps on one spot are two moves.
 - A reload, Back, the editor or another crowd drops the game in progress, without asking. Going between two addresses of the same city or party doesn't.
-- No ending or message moves the tools, since room is kept for the longest. The page scrolls to show an ending only if the tools are out of sight.
+- For the first second after an ending appears, its button is dimmed, and taps and clicks on the ending do nothing. The ending covers the pad's place, so one tap too many never skips it. The tools work at once, and so does Enter, which always presses the ending's button as if it were meant.
+- No ending or message moves the tools, since room is kept for the longest. The page scrolls to show an ending only after that second, and only if the tools are out of sight.
 - A hint stays until the position changes.
 - A puzzle has exactly one player and one friend. You start in one of the first two columns, and Robin in one of the last two, which counts as opposite sides. In the cities and after-parties, both start against the edge.
 - An address opens the crowd that it names, or the page says that it couldn't. One that has `city`, `own`, `party` or `crowd` but leads to no crowd opens the tour, with a notice that stays until a move is made or another crowd is opened. If it has `city`, that alone decides, and otherwise `own` alone does. `?editor` opens the editor, unless the address has one of those four. Other parameters are ignored.
@@ -111,6 +112,7 @@ Every crowd is checked before it's played. It has to have one You and one Robin,
 - That the rings on the page are true of the move that's aimed at, over mixes of pointing, clicks and keys, and that the keyboard can preview whatever the pointer can.
 - That a press on the square makes the move that leads there. A finger and a mouse try the spots around You at each moment of four kinds of surge.
 - That the tools keep still as each kind of ending and the longest messages come and go, at seven window sizes, scrolled to two places.
+- That a stray press skips no ending. Each of the pad's five places is pressed at the start and the end of that second, for each button that an ending can have.
 - What Space does. Over mixes of keys, clicks and taps, it has to do just what pressing the tabbed button does in a second tab, or else stand still, and on the pad it has to make the move that the rings showed.
 - That mixes of good, broken and missing parameters open the crowd that they name or show the notice, and that random lists of saved names are counted rightly and outlast a win.
 - The scene between a turn's first and last, and the forecast's routes, which are compared with the second version on winning and losing moves. In random games, each guest's pose during a surge has to fit what happens to them, and each stopped reveler has to have a spark.

@@ -1,7 +1,7 @@
 import test_tabs { css, open_tab }
 import ./draft { Draft }
 import ./editor_helpers { always_swept_out, dab, open_editor, reason_shown, spot, verdict }
-import ./page_helpers { has_notice, is_at, open_quiet_tab, play_moves, shows_crowd, tally }
+import ./page_helpers { go_on, has_notice, is_at, open_quiet_tab, play_moves, shows_crowd, tally }
 
 with test_tabs
 
@@ -53,7 +53,7 @@ test "a reload stays in the editor with the draft, and a spoiled draft costs no 
 
   tab.visit("/?own=5x3-eee3de-PeeeF-10reeee")
   play_moves(tab, ">>...>....")
-  tab.click("Make a crowd")
+  go_on(tab, "Make a crowd")
   expect is_at(tab, "Hat 10 facing right", 6, 3) and tab.count(css(".stage .person")) == 3
   expect tally(tab) == "1 of 12 cities solved"
 

@@ -53,6 +53,12 @@ pub fn press_at(tab: BrowserTab, pointer: Pointer, target: Str, x: F64, y: F64) 
   }
 }
 
+// Clicks an ending's button, which takes no click in its first second.
+pub fn go_on(tab: BrowserTab, label: Str) {
+  wait(1s)
+  tab.click(label)
+}
+
 // Presses Tab until this button has the focus, going backward for one in the masthead.
 pub fn tab_to(tab: BrowserTab, label: Str) {
   key = if tab.count(css("nav [aria-label='{label}']")) == 1 { "shift+tab" } else { "tab" }

@@ -12,6 +12,7 @@
 :is(.result, .result-room) p { margin: 0; color: var(--dim) }
 .won { border-color: var(--gold); box-shadow: 0 0 36px #ffc93c33 }
 .won .headline { color: var(--gold) }
+.new button { opacity: 0.6; pointer-events: none }
 
 @media (width < 900px), (width < 1000px) and (height < 500px) and (orientation: landscape) {
   .news, .news-room { min-height: 3.4rem; padding: 4px 12px }

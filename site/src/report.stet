@@ -7,6 +7,8 @@ import ./play
 import ./venue
 import ./words
 
+const stray_press_time = 1s
+
 const blocked_step = "You can only step onto a free spot. You can’t push. "
 const no_way = "There’s no way to Robin from here. "
 
@@ -52,17 +54,29 @@ pub view Room() {
   </div>
 }
 
+// This covers the pad's place. While it's new, a tap or click may have been meant for the game, so
+// none can press its button or take the focus from it, and no scroll brings another button there.
 pub view Result(ending: Ending) {
-  // Scrolling would move any tools that are in sight.
-  task come_into_view {
-    await next_draw()
+  var is_new = true
+
+  task settle {
+    await sleep(stray_press_time)
+    @is_new = false
+
+    // Scrolling would move any tools that are in sight.
     tools = page.rect(".tools") else return
     if tools.y >= F64(Window.size().1) or tools.y + tools.height <= 0.0 {
       Window.scroll_into_view("result")
     }
   }
 
-  <section id="result" class="result" class.won={ending == :together}>
+  <section
+    id="result"
+    class="result"
+    class.won={ending == :together}
+    class.new={@is_new}
+    on.mousedown={if @is_new { event.prevent_default() }}
+  >
     <h2 class="headline">{words.headline(ending)}</h2>
     <p>{words.story(ending)}</p>
     if ending == :together {

@@ -137,6 +137,7 @@ test "for a second, no press where the pad was changes an ending or its focus, a
   tab = open_phone("/", width, height)
   for (address, moves) in finished_games {
     tab.visit(address)
+    tab.hover("Step down")
     pad = tab.bounding_boxes(css(".pad button"))
     press_moves(tab, moves)
     expect becomes_true(1s, () => tab.count(css(".result")) == 1)

@@ -1,7 +1,7 @@
 import json
 import test_tabs { BrowserTab, css, open_tab, role, wait }
 import ./page_helpers {
-  has_notice, is_at, open_quiet_tab, play_moves, press_moves, shows_crowd, status, tally,
+  go_on, has_notice, is_at, open_quiet_tab, play_moves, press_moves, shows_crowd, status, tally,
   win_by_hints,
 }
 import ./words
@@ -16,10 +16,10 @@ test "the whole tour can be won, one city after another" {
     for move in tour.puzzle_in(stop).solution { tab.click(words.move_name(move)) }
     wait(1s)
     expect tab.is_visible("Happy New Year!")
-    if stop.next() is some(next) { tab.click("On to {next.title}") }
+    if stop.next() is some(next) { go_on(tab, "On to {next.title}") }
   }
 
-  tab.click("To the after-party")
+  go_on(tab, "To the after-party")
   expect tab.texts(css(".brief h2")) == ["After-party"]
   tab.click("Cities")
   expect tab.is_visible("12 of 12 cities solved")
@@ -95,7 +95,7 @@ test "a win that couldn't be saved is saved with the next one" {
   play_moves(tab, ">>v.......")
   expect tab.stored(:local, "progress") is none
   tab.set_storage_full(false)
-  tab.click("On to Sydney")
+  go_on(tab, "On to Sydney")
   play_moves(tab, ">><^>...>.")
   tab.reload()
   tab.click("Cities")
@@ -121,7 +121,7 @@ test "an after-party can be shared by its address, and winning it solves no city
   expect open_tab(tab.address(), browser: "phone").texts(css(".hat-number")) == hats
 
   win_by_hints(tab)
-  tab.click("Another crowd")
+  go_on(tab, "Another crowd")
   expect tab.texts(css(".hat-number")) != hats and tab.texts(css(".count")) == ["10"]
   expect tab.count(css(".stone")) == 48
   tab.click("Cities")
@@ -288,7 +288,7 @@ test "a win that waited for room in storage doesn't remove what another tab save
   win(tab, :auckland)
   tab.set_storage_full(false)
   tab.store(:local, "progress", `{"solved":["lima","rio"]}`, is_heard: each(true, false))
-  tab.click("On to Sydney")
+  go_on(tab, "On to Sydney")
   win(tab, :sydney)
   text = tab.stored(:local, "progress") else ""
   expect text.contains("lima") and text.contains("rio")
