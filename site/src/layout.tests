@@ -108,6 +108,17 @@ fn can_be_played(tab: BrowserTab, window: BoundingBox) -> Bool {
     and not tab.overflows_horizontally(css(".desk > :not(.sr-only), .desk button"))
 }
 
+test "a sideways phone with as little as 280 pixels under its bars shows the whole game" {
+  set_time_limit(120s)
+  (width, height) = each((800, 280), (844, 290), (740, 304), (640, 280))
+  tab = open_phone("/?city=san_francisco", width, height)
+  expect can_be_played(tab, screen(width, height))
+  tab.visit("/?city=auckland")
+  expect can_be_played(tab, screen(width, height))
+  play_moves(tab, "..........")
+  expect tab.is_visible("Try again") and can_be_played(tab, screen(width, height))
+}
+
 // The ticket's two, one with the browser's bars showing, and one wider than a narrow desktop
 // window.
 const sideways_sizes: List<(Int, Int)> = [(800, 390), (667, 375), (667, 331), (932, 430)]
