@@ -111,7 +111,7 @@ Every crowd is checked before it's played. It has to have one You and one Robin,
 - That the page plays the checked crowd by these rules. After each event in a page test, its game has to be the one that its moves lead to. Long mixes of moves, undo, redo and rewind are compared with a plain timeline, along with when a hint or a blocked step is shown.
 - That the rings on the page are true of the move that's aimed at, over mixes of pointing, clicks and keys, and that the keyboard can preview whatever the pointer can.
 - That a press on the square makes the move that leads there. A finger and a mouse try the spots around You at each moment of four kinds of surge.
-- That the tools keep still as each kind of ending and the longest messages come and go, at seven window sizes, scrolled to two places.
+- That the tools keep still as each kind of ending and the longest messages come and go, at eight window sizes, scrolled to two places.
 - That a stray press skips no ending. Each of the pad's five places is pressed at the start and the end of that second, for each button that an ending can have.
 - What Space does. Over mixes of keys, clicks and taps, it has to do just what pressing the tabbed button does in a second tab, or else stand still, and on the pad it has to make the move that the rings showed.
 - That mixes of good, broken and missing parameters open the crowd that they name or show the notice, and that random lists of saved names are counted rightly and outlast a win.

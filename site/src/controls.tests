@@ -73,7 +73,7 @@ test "after an ending, two clicks on Undo take back two moves" {
 
 // Wide, upright and sideways, each both roomy and cramped.
 const sizes: List<(Int, Int)> = [
-  (1280, 800), (900, 560), (390, 800), (390, 700), (320, 568), (800, 390), (667, 331),
+  (1280, 800), (900, 560), (390, 800), (390, 700), (320, 568), (800, 390), (667, 331), (640, 280),
 ]
 
 // A city, and the moves before a Space that ends its game. They have each kind of ending.

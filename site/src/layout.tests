@@ -1,4 +1,4 @@
-import test_tabs { BoundingBox, BrowserTab, css, open_tab, role }
+import test_tabs { BoundingBox, BrowserTab, css, open_tab, role, wait }
 import ./editor_helpers { always_swept_out, but_standing_wins, reason_shown, spot, verdict }
 import ./page_helpers { is_at, open_phone, play_moves }
 import ./party { Turnout }
@@ -119,9 +119,12 @@ test "a sideways phone with as little as 280 pixels under its bars shows the who
   expect tab.is_visible("Try again") and can_be_played(tab, screen(width, height))
 }
 
-// The ticket's two, one with the browser's bars showing, and one wider than a narrow desktop
+// Two common phones, one with the browser's bars showing, and one wider than a narrow desktop
 // window.
-const sideways_sizes: List<(Int, Int)> = [(800, 390), (667, 375), (667, 331), (932, 430)]
+const roomy_sideways_sizes: List<(Int, Int)> = [(800, 390), (667, 375), (667, 331), (932, 430)]
+
+// The last is the smallest that README.md promises.
+const sideways_sizes: List<(Int, Int)> = roomy_sideways_sizes + [(640, 280)]
 
 fn bare_party(columns: Int, rows: Int) -> Text {
   "/?own={columns}x{rows}-P{"e".repeat(columns - 2)}F{"-{"e".repeat(columns)}".repeat(rows - 1)}"
@@ -169,6 +172,25 @@ test "sideways, the longest messages and every ending fit too, and the pad keeps
   }
 }
 
+test "sideways, the fullest desks fit at every height from the promised 280 up" {
+  set_time_limit(120s)
+  width = each(640, 999)
+  tab = open_phone("/?city=san_francisco", width, 280)
+
+  // These give the longest message over the pad, and then a hint over an ending.
+  for keys in ["up up h left", "space space space space space space space space h"] {
+    for key in keys.split(' ') { tab.press(key) }
+    wait(1s)
+    expect tab.has_text(css(".news"), "There’s no way")
+    for height in 280..500 by 10 {
+      tab.resize(width, height)
+      expect can_be_played(tab, screen(width, height))
+    }
+  }
+
+  expect tab.is_visible("Try again")
+}
+
 test "sideways, the advice and the counts are a scroll away" {
   (width, height) = each(sideways_sizes)
   tab = open_phone("/?city=san_francisco", width, height)
@@ -190,7 +212,7 @@ test "sideways, a private party's ending fits, and its other buttons are a scrol
 const editor_parts = ".stone, .verdict, .remark, .editor button, h1, nav"
 
 const editor_sizes: List<(Int, Int)> =
-  [(390, 664), (360, 640), (900, 700), (1366, 768)] + sideways_sizes
+  [(390, 664), (360, 640), (900, 700), (1366, 768)] + roomy_sideways_sizes
 
 test "the editor's square, brushes and verdict are on the screen together, and keep still" {
   set_time_limit(120s)
