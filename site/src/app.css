@@ -97,20 +97,25 @@ main {
     font-size: 0.75rem;
   }
   main {
+    --gap: 6px;
     grid-template:
       "stage title" 32px
-      "stage desk" max(100svh - 56px - 32px - 18px, 220px)
+      "stage desk" max(100svh - 56px - 32px - 3 * var(--gap), 186px)
       "counts counts" auto
       "advice advice" auto
       "actions actions" 1fr / minmax(0, 1fr) clamp(250px, 40vw, 340px);
-    gap: 6px 10px;
+    gap: var(--gap) 10px;
     max-width: none;
-    padding: 6px 8px 16px;
+    padding: var(--gap) 8px 16px;
   }
   .brief { display: contents }
   .brief h2 { grid-area: title; align-self: start; font-size: 1.1rem }
   .place { grid-area: title; align-self: end; line-height: 1.2 }
   .advice { grid-area: advice }
   .stage :global(svg) { height: 100%; max-height: none }
-  .desk { grid-template: "news" "pad" 1fr "tools" / minmax(0, 1fr); gap: 4px }
+  .desk { grid-template: "news" max-content "pad" 1fr "tools" / minmax(0, 1fr); gap: 4px }
+}
+
+@media (width < 1000px) and (height < 330px) and (orientation: landscape) {
+  main { --gap: 2px }
 }

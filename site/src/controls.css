@@ -43,3 +43,7 @@ button { touch-action: manipulation }
   .tools { grid-template-columns: repeat(4, 1fr) }
   .tools button { gap: 2px; height: 40px; min-height: 0; font-size: 0.8rem; line-height: 1 }
 }
+
+@media (width < 1000px) and (height < 330px) and (orientation: landscape) {
+  .tools button { height: 30px }
+}

@@ -26,3 +26,9 @@
   .headline { font-size: 1.2rem }
   :is(.result, .result-room) p { font-size: 0.8rem; line-height: 1.3 }
 }
+
+@media (width < 1000px) and (height < 330px) and (orientation: landscape) {
+  .news, .news-room { min-height: 2.9rem; padding-block: 0; line-height: 1.2 }
+  .result, .result-room { gap: 2px; padding-block: 2px }
+  .primary, .button { height: auto; min-height: 32px; padding-block: 0 }
+}
