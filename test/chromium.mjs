@@ -8,7 +8,7 @@ import { extname, join } from "node:path"
 import { setTimeout as sleep } from "node:timers/promises"
 
 const types = { ".html": "text/html", ".js": "text/javascript", ".svg": "image/svg+xml" }
-const keys = { ">": "ArrowRight", v: "ArrowDown", ".": " " }
+const keys = { "<": "ArrowLeft", ">": "ArrowRight", "^": "ArrowUp", v: "ArrowDown", ".": " ", h: "h" }
 
 export async function until(condition) {
   const deadline = Date.now() + 60_000
@@ -101,7 +101,27 @@ async function openTab(sendToBrowser, url) {
 
     waitFor: selector => until(() => tab.run(it => document.querySelector(it) !== null, selector)),
 
-    // Presses the keys for moves such as ">>v.".
+    async visit(address) {
+      await tab.run(() => document.body.replaceChildren())
+      await send("Page.navigate", { url: new URL(address, url).href })
+      await tab.waitFor(".target, .spot")
+    },
+
+    // The font is the browser's own setting, in pixels.
+    async resize(width, height, font) {
+      await send("Page.setFontSizes", { fontSizes: { standard: font } })
+      await send("Emulation.setDeviceMetricsOverride", { width, height, deviceScaleFactor: 1, mobile: false })
+    },
+
+    // Scrolls to an element, and clicks whatever is on top at its middle.
+    async click(selector) {
+      const { x, y } = await tab.run(bringIntoView, selector)
+      for (const type of ["mousePressed", "mouseReleased"]) {
+        await send("Input.dispatchMouseEvent", { type, x, y, button: "left", clickCount: 1 })
+      }
+    },
+
+    // Presses the keys for moves such as ">>v.", where h asks for a hint.
     async play(moves) {
       for (const move of moves) {
         await send("Input.dispatchKeyEvent", { type: "keyDown", key: keys[move] })
@@ -123,7 +143,14 @@ async function openTab(sendToBrowser, url) {
   return tab
 }
 
-// This runs in the page.
+// These run in the page.
+function bringIntoView(selector) {
+  const element = document.querySelector(selector)
+  element.scrollIntoView({ block: "nearest" })
+  const { x, y, width, height } = element.getBoundingClientRect()
+  return { x: x + width / 2, y: y + height / 2 }
+}
+
 async function readPixels(png, points) {
   const bytes = Uint8Array.from(atob(png), it => it.charCodeAt(0))
   const picture = await createImageBitmap(new Blob([bytes]))
