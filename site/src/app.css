@@ -55,7 +55,14 @@ main {
 .advice { color: var(--dim); line-height: 1.4 }
 .goal b { color: var(--rose) }
 .stage { grid-area: stage; min-height: 0 }
-.desk { grid-area: desk; display: grid; grid-template: "news" "pad" "tools" "keys" / minmax(0, 1fr); gap: 12px; align-content: start }
+/* The pad's row keeps the pad's height while an ending is there. */
+.desk {
+  grid-area: desk;
+  display: grid;
+  grid-template: "news" "pad" minmax(160px, auto) "tools" "keys" / minmax(0, 1fr);
+  gap: 12px;
+  align-content: start;
+}
 .key-note { grid-area: keys; margin: 0; color: var(--dim); font-size: 0.8rem; text-align: center }
 
 @media (width < 900px), (width < 1000px) and (height < 500px) and (orientation: landscape) {
@@ -80,7 +87,7 @@ main {
   .advice { grid-column: 1 / -1 }
   /* A narrow private party gets no more height than a city, so the pad stays within reach. */
   .stage :global(svg) { height: auto; max-height: min(90dvh, 80vw, 500px) }
-  .desk { grid-template: "news news" "pad tools" / minmax(184px, 3fr) minmax(0, 2fr); gap: 10px }
+  .desk { grid-template: "news news" "pad tools" minmax(160px, auto) / minmax(184px, 3fr) minmax(0, 2fr); gap: 10px }
 }
 
 /* On a phone held sideways, the sky and main's first two rows fill the screen. */

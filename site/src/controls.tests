@@ -84,7 +84,10 @@ const last_moves: List<(Text, Text)> = [
 test "tools that are in sight keep still, whatever ending or message comes or goes" {
   set_time_limit(120s)
   (width, height) = each(sizes)
-  tab = open_phone("/", width, height)
+
+  // Buttons are taller on a touch screen.
+  tab = if each(true, false) { open_phone("/", width, height) } else { open_quiet_tab("/") }
+  tab.resize(width, height)
   for (city, moves) in last_moves {
     tab.visit("/?city={city}")
     play_moves(tab, moves)
