@@ -45,6 +45,7 @@ It's written in Stet, whose pages are experimental, and has only been tried in C
 - A puzzle has exactly one player and one friend. You start in one of the first two columns, and Robin in one of the last two, which counts as opposite sides. In the cities and after-parties, both start against the edge.
 - An address opens the crowd that it names, or the page says that it couldn't. One that has `city`, `own`, `party` or `crowd` but leads to no crowd opens the tour, with a notice that stays until a move is made or another crowd is opened. If it has `city`, that alone decides, and otherwise `own` alone does. `?editor` opens the editor, unless the address has one of those four. Other parameters are ignored.
 - An after-party's address always opens the same crowd, even in a later version of the page. So a new way of making crowds would need a new kind of address.
+- With a browser font of 16 to 24 pixels, nothing covers a button or leaves the backdrop. The page grows with its text, and scrolls if it has to.
 - On a phone held sideways, the whole square, the count, the status line, the pad and the tools are on the first screen, and so are an ending and its button. The advice, the list of counts, Edit this crowd and Copy link are below them. That's the layout of any window that's wider than it's tall, and is under 1000 pixels wide and 500 high. With the usual font of 16 pixels, it all fits down to 640 wide and 280 high, and the pad's buttons and the tools are at least 30 pixels each way. A smaller window or a larger font may need a scroll.
 - Saving a win never removes a name from progress that can be read. A name that the page doesn't know is neither shown nor counted, and stays saved. Progress that can't be read at all starts afresh.
 
@@ -120,6 +121,7 @@ Every crowd is checked before it's played. It has to have one You and one Robin,
 - That a shared after-party address keeps its crowd. Four are read back from the page, and 101 of each turnout are held to a fingerprint.
 - That making an after-party comes to an end. A packed one took a tenth of a second typically, and 0.8 seconds at worst, in 924 tries, and the slowest of four hints in each took 0.06 seconds. Making one uses a quicker search than the hints do, which may pass over a crowd that can be won.
 - The page itself: what it draws and says, including each ending's words and each arrow, its addresses and saved progress, its layout at ten widths from 320 to 1920 pixels, and what's on the first screen of a sideways phone at five sizes, with its fullest screens at every tenth pixel of height. The tests win all twelve cities through its buttons.
+- That larger text covers nothing. test/large_text.mjs tries games, endings, the editor and the dialogs with five fonts at twelve window sizes, with and without a touch screen, and checks that the tools keep still there too.
 - That the editor shows the draft and its verdict, and that only edits change the draft. Mixes of edits, undo, redo, playing and opening links are compared with a plain editor, and each verdict with the second version of the rules. Other tests cover two tabs, full storage and a spoiled draft.
 - That Play and Copy link use the draft's address, and are off when it would lead to no crowd, and that the editor says so when standing still wins. test/clipboard.mjs has the browser refuse to copy.
 - That the editor works by keyboard and by taps, and fits the screen at eight sizes.
@@ -132,7 +134,7 @@ No test looks at the other colors or the skylines, or at the notes of a loss.
 
 ## The code
 
-It's all in site/src, where a file's tests and styles are beside it. A page test can't hear a note, see a pixel, time an edit or refuse a copy, so those tests are Node scripts in test/.
+It's all in site/src, where a file's tests and styles are beside it. A page test can't hear a note, see a pixel, time an edit, refuse a copy or change the browser's font, so those tests are Node scripts in test/.
 
 | Part | Files |
 |-|-|

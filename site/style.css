@@ -6,6 +6,8 @@
   --radius: 12px;
   --font-size: 0.9375rem;
   --font-heading: "Iowan Old Style", "Palatino Linotype", Palatino, Georgia, serif;
+  /* The game and the editor share these. The last has to hold a count with four hats. */
+  --wide-columns: clamp(250px, 15.625rem, 28vw) minmax(0, 1fr) clamp(174.8px + 1.7rem, 19.5vw, 250px);
   --night: #12132f;
   --panel: #1d1f47;
   --edge: #3a3d78;

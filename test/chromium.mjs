@@ -1,4 +1,4 @@
-// Opens the built site in Chromium, for what a page test can't see, hear or time.
+// Opens the built site in Chromium, for what a page test can't see, hear, time or set.
 import { spawn } from "node:child_process"
 import { once } from "node:events"
 import { mkdtemp, readFile, rm } from "node:fs/promises"
@@ -112,6 +112,8 @@ async function openTab(sendToBrowser, url) {
       await send("Page.setFontSizes", { fontSizes: { standard: font } })
       await send("Emulation.setDeviceMetricsOverride", { width, height, deviceScaleFactor: 1, mobile: false })
     },
+
+    setTouchScreen: enabled => send("Emulation.setTouchEmulationEnabled", { enabled }),
 
     // Scrolls to an element, and clicks whatever is on top at its middle.
     async click(selector) {

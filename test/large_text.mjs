@@ -25,7 +25,7 @@ const fonts = [16, 18, 20, 22, 24]
 // Wide, upright and sideways, with the smallest of each.
 const sizes = [
   [1920, 950], [1366, 650], [1280, 720], [1024, 700], [900, 500],
-  [768, 1024], [390, 664], [320, 568],
+  [768, 1024], [426, 809], [390, 664], [320, 568],
   [932, 430], [667, 331], [640, 280],
 ]
 
@@ -86,19 +86,23 @@ function findFaults() {
 
 // This runs in the page too.
 function measureDesk() {
-  const { x, y } = document.querySelector(".tools").getBoundingClientRect()
-  return [x, y + scrollY, document.body.scrollHeight].map(Math.round).join()
+  const { offsetLeft, offsetTop } = document.querySelector(".tools")
+  return [offsetLeft, offsetTop, document.body.scrollHeight].join()
 }
 
 const faults = []
 
 async function checkScreen(tab, screen, checkMore = () => []) {
-  for (const font of fonts) {
-    for (const [width, height] of sizes) {
-      const setting = `${width} by ${height}, font ${font}`
-      await tab.resize(width, height, font)
-      const found = [...(await tab.run(findFaults)), ...(await checkMore(setting))]
-      if (found.length > 0) faults.push(`${screen} at ${setting}: ${[...new Set(found)].join("; ")}`)
+  // Buttons are larger on a touch screen.
+  for (const pointer of ["touch", "mouse"]) {
+    await tab.setTouchScreen(pointer === "touch")
+    for (const font of fonts) {
+      for (const [width, height] of sizes) {
+        const setting = `${width} by ${height}, font ${font}, ${pointer}`
+        await tab.resize(width, height, font)
+        const found = [...(await tab.run(findFaults)), ...(await checkMore(setting))]
+        if (found.length > 0) faults.push(`${screen} at ${setting}: ${[...new Set(found)].join("; ")}`)
+      }
     }
   }
 }

@@ -1,7 +1,9 @@
+/* Whatever holds text can grow with it. The sky and the square take the room that they're given. */
 .night {
+  --sky: clamp(150px, 24vh, 250px);
   display: grid;
-  grid-template: clamp(150px, 24vh, 250px) minmax(0, 1fr) / minmax(0, 1fr);
-  height: max(100dvh, 680px);
+  grid-template: minmax(var(--sky), auto) 1fr / minmax(0, 1fr);
+  min-height: max(100dvh, 680px);
   background: radial-gradient(70% 55% at 50% 28%, #2a2158, var(--night));
   color: var(--cream);
 }
@@ -16,7 +18,7 @@ header {
   padding: 18px 24px;
 }
 h1 { margin: 0; color: var(--gold); font-size: clamp(1.15rem, 2.7vw, 2.4rem); font-style: italic }
-.goal { margin: 2px 0 0; color: var(--cream); font-size: 1rem }
+.goal { max-width: calc(50vw - 100px); margin: 2px 0 0; color: var(--cream); font-size: 1rem }
 nav { display: flex; gap: 2px }
 nav button { color: var(--cream) }
 
@@ -34,13 +36,12 @@ nav button { color: var(--cream) }
   text-align: center;
 }
 
-/* The last column has to hold a count with four hats. */
 main {
   display: grid;
   grid-template:
     "brief stage counts" auto
-    "desk stage counts" minmax(0, 1fr)
-    "desk stage actions" auto / 250px minmax(0, 1fr) clamp(202px, 19.5vw, 250px);
+    "desk stage counts" 1fr
+    "desk stage actions" auto / var(--wide-columns);
   gap: 12px 24px;
   width: min(100%, 1480px);
   margin: 0 auto;
@@ -54,8 +55,8 @@ main {
 .ways { color: var(--gold); font-size: 0.9rem; letter-spacing: 0; text-transform: none }
 .advice { color: var(--dim); line-height: 1.4 }
 .goal b { color: var(--rose) }
-.stage { grid-area: stage; min-height: 0 }
-/* The pad's row keeps the pad's height while an ending is there. */
+.stage { grid-area: stage; contain: size }
+/* In each layout, the pad's place keeps the pad's least size while an ending is there. */
 .desk {
   grid-area: desk;
   display: grid;
@@ -66,8 +67,8 @@ main {
 .key-note { grid-area: keys; margin: 0; color: var(--dim); font-size: 0.8rem; text-align: center }
 
 @media (width < 900px), (width < 1000px) and (height < 500px) and (orientation: landscape) {
-  .night { grid-template-rows: 140px 1fr; height: auto; min-height: 100dvh }
-  .editing { grid-template-rows: 116px 1fr }
+  .night { --sky: 140px; min-height: 100dvh }
+  .editing { --sky: 116px }
   main {
     grid-template: "brief" "counts" "stage" "desk" "actions" 1fr / minmax(0, 1fr);
     gap: 10px;
@@ -75,7 +76,7 @@ main {
     padding: 8px 8px 24px;
   }
   header { padding: 4px 4px 0 12px }
-  h1 { line-height: 34px; white-space: nowrap }
+  h1 { font-size: min(max(1.15rem, 2.7vw), 5.75vw); line-height: 34px; white-space: nowrap }
   .goal { max-width: calc(50vw - 60px); font-size: 0.8rem; line-height: 1.3 }
   .detour { font-size: 0.8rem }
   nav { gap: 0 }
@@ -85,6 +86,7 @@ main {
   .brief h2 { order: -1; font-size: 1.4rem }
   .place { font-size: 0.65rem }
   .advice { grid-column: 1 / -1 }
+  .stage { contain: none }
   /* A narrow private party gets no more height than a city, so the pad stays within reach. */
   .stage :global(svg) { height: auto; max-height: min(90dvh, 80vw, 500px) }
   .desk { grid-template: "news news" "pad tools" minmax(160px, auto) / minmax(184px, 3fr) minmax(0, 2fr); gap: 10px }
@@ -92,7 +94,7 @@ main {
 
 /* On a phone held sideways, the sky and main's first two rows fill the screen. */
 @media (width < 1000px) and (height < 500px) and (orientation: landscape) {
-  .night { grid-template-rows: 56px 1fr }
+  .night { --sky: 56px }
   header { padding-top: 8px }
   h1 { font-size: 1.1rem; line-height: 22px }
   .goal { max-width: calc(50vw - 44px); font-size: 0.75rem }
@@ -106,11 +108,11 @@ main {
   main {
     --gap: 6px;
     grid-template:
-      "stage title" 32px
-      "stage desk" max(100svh - 56px - 32px - 3 * var(--gap), 186px)
+      "stage title" 2rem
+      "stage desk" minmax(calc(100svh - 56px - 2rem - 3 * var(--gap)), auto)
       "counts counts" auto
       "advice advice" auto
-      "actions actions" 1fr / minmax(0, 1fr) clamp(250px, 40vw, 340px);
+      "actions actions" 1fr / minmax(0, 1fr) clamp(min(15.625rem, 55vw), 40vw, 21.25rem);
     gap: var(--gap) 10px;
     max-width: none;
     padding: var(--gap) 8px 16px;
@@ -119,8 +121,9 @@ main {
   .brief h2 { grid-area: title; align-self: start; font-size: 1.1rem }
   .place { grid-area: title; align-self: end; line-height: 1.2 }
   .advice { grid-area: advice }
+  .stage { contain: size }
   .stage :global(svg) { height: 100%; max-height: none }
-  .desk { grid-template: "news" max-content "pad" 1fr "tools" / minmax(0, 1fr); gap: 4px }
+  .desk { grid-template: "news" max-content "pad" minmax(6.125rem, 1fr) "tools" / minmax(0, 1fr); gap: 4px }
 }
 
 @media (width < 1000px) and (height < 330px) and (orientation: landscape) {

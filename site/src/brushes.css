@@ -1,5 +1,5 @@
 .brushes { grid-area: brushes; display: grid; gap: 10px }
-.brushes > div { display: grid; grid-template-columns: repeat(4, minmax(0, 1fr)); gap: 4px }
+.brushes > div { display: grid; grid-template-columns: repeat(4, 1fr); gap: 4px }
 .brushes > .hats { grid-template-columns: repeat(5, minmax(0, 1fr)) }
 
 button {
@@ -38,7 +38,7 @@ small { padding-bottom: 3px; color: inherit; font-size: 0.7rem }
   .kinds { grid-area: kinds }
   .facings { grid-area: facings }
   .brushes > .hats { grid-area: hats; grid-template-columns: repeat(10, minmax(0, 1fr)) }
-  button { min-height: 0; border-radius: 8px }
-  small { padding: 0; font-size: 0.62rem; line-height: 1.2 }
+  button { min-height: 0; border-radius: 8px; font-size: min(1.1rem, 18px) }
+  small { padding: 0; font-size: min(0.62rem, 4vw); line-height: 1.2 }
   .sample { width: 29px; height: 29px; margin: 0; font-size: 1.1rem }
 }

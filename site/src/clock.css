@@ -1,5 +1,6 @@
-.tour { width: min(94vw, 540px, max(100dvh - 280px, min(72dvh, 450px), 340px)) }
-.clock { position: relative; aspect-ratio: 1; container-type: inline-size }
+/* The clock doesn't grow with the browser's font, so nor do the margins around it. */
+.tour { width: min(94vw, 540px, max(100dvh - 280px, min(72dvh, 450px), 340px)); max-width: calc(100% - 38px); padding: 24px }
+.clock { position: relative; margin-inline: clamp(-22px, 50% - 145px, 0px); aspect-ratio: 1; container-type: inline-size }
 .clock > svg { display: block; width: 100%; height: auto }
 .ticks { fill: var(--night); stroke: var(--dim); stroke-width: 1.4; stroke-dasharray: 0.12 0.88 }
 .hand { stroke: var(--dim); stroke-width: 0.9; stroke-linecap: round }
@@ -13,9 +14,9 @@
   gap: 2px;
   width: auto;
   height: auto;
-  padding: 2px;
+  padding: 2px 0;
   translate: -50% -50%;
-  font-size: clamp(10px, 2.9cqw, 14px);
+  font-size: clamp(min(10px, 3.4cqw), 2.9cqw, 14px);
   white-space: nowrap;
 }
 .hour b {

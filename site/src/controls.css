@@ -11,11 +11,12 @@ button { touch-action: manipulation }
   flex-direction: column;
   gap: 0;
   height: auto;
+  min-height: 0;
   padding: 0;
   border: 1px solid var(--edge);
   background: #2a2d61;
   color: var(--cream);
-  font-size: 1.2rem;
+  font-size: min(1.2rem, 22px);
 }
 .pad small { color: inherit; font-size: 0.7rem }
 .pad .hinted { border: 2px solid var(--hint); color: var(--hint) }
@@ -27,23 +28,23 @@ button { touch-action: manipulation }
 [data-move="down"] { grid-area: down }
 
 .tools { grid-area: tools; align-self: center; display: grid; grid-template-columns: repeat(4, 1fr); gap: 2px }
-.tools button { flex-direction: column; gap: 4px; height: 56px; padding: 0; font-size: 0.85rem }
+.tools button { flex-direction: column; gap: 4px; height: 3.5rem; padding: 0; font-size: 0.85rem }
 
 @media (hover: hover) {
   .pad button:hover { background: var(--edge) }
 }
 
 @media (width < 900px) {
-  .tools { grid-template-columns: 1fr 1fr }
+  .tools { grid-template-columns: repeat(auto-fit, minmax(max(2.9rem, 40%), 1fr)) }
 }
 
 @media (width < 1000px) and (height < 500px) and (orientation: landscape) {
-  .pad { grid-template-rows: repeat(3, minmax(0, 50px)); gap: 4px; min-height: 0 }
-  .pad button { min-height: 0; font-size: 1rem; line-height: 1 }
+  .pad { grid-template-rows: repeat(3, minmax(0, 1fr)); gap: 4px; align-self: center; height: 100%; max-height: 158px; contain: size }
+  .pad button { font-size: 1rem; line-height: 1 }
   .tools { grid-template-columns: repeat(4, 1fr) }
-  .tools button { gap: 2px; height: 40px; min-height: 0; font-size: 0.8rem; line-height: 1 }
+  .tools button { gap: 2px; height: 2.5rem; min-height: 0; font-size: 0.8rem; line-height: 1 }
 }
 
 @media (width < 1000px) and (height < 330px) and (orientation: landscape) {
-  .tools button { height: 30px }
+  .tools button { height: 1.875rem }
 }

@@ -1,4 +1,4 @@
-.countdown { grid-area: counts; display: grid; grid-template-rows: auto minmax(0, 520px); gap: 8px; align-content: start }
+.countdown { grid-area: counts; display: grid; grid-template-rows: auto 1fr; gap: 8px }
 h2 {
   margin: 0 12px;
   color: var(--dim);
@@ -6,7 +6,7 @@ h2 {
   letter-spacing: 0.1em;
   text-transform: uppercase;
 }
-ol { display: grid; grid-auto-rows: 1fr; gap: 4px; margin: 0; padding: 0; list-style: none }
+ol { display: grid; grid-auto-rows: 1fr; gap: 4px; max-height: 32.5rem; margin: 0; padding: 0; list-style: none }
 li { display: grid; margin: 0 }
 
 button {

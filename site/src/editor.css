@@ -5,7 +5,7 @@
     "verdict stage brushes" auto
     "actions stage brushes" auto
     "sizes stage keys" auto
-    "remark stage keys" minmax(0, 1fr) / 250px minmax(0, 1fr) clamp(202px, 19.5vw, 250px);
+    "remark stage keys" 1fr / var(--wide-columns);
   align-items: start;
   gap: 12px 24px;
   width: min(100%, 1480px);
@@ -15,7 +15,7 @@
 
 h2 { grid-area: title; margin: 0; font: 700 2.1rem/1 var(--font-heading); outline: none }
 p { margin: 0 }
-.stage { grid-area: stage; align-self: stretch; min-height: 0 }
+.stage { grid-area: stage; align-self: stretch; contain: size }
 
 .verdict {
   grid-area: verdict;
@@ -48,10 +48,10 @@ p { margin: 0 }
 /* On a phone, the square takes whatever room the controls leave, so they keep still as it changes. */
 @media (width < 900px), (width < 1000px) and (height < 500px) and (orientation: landscape) {
   .editor {
-    grid-template: "verdict" 44px "stage" minmax(0, 1fr) "remark" 20px "brushes" "sizes" "actions" / minmax(0, 1fr);
+    grid-template: "verdict" minmax(2.75rem, auto) "stage" minmax(160px, 1fr) "remark" minmax(1.25rem, auto) "brushes" "sizes" "actions" / minmax(0, 1fr);
     gap: 6px 10px;
     max-width: 640px;
-    height: max(100svh - 116px, 430px);
+    min-height: max(100svh - 116px, 430px);
     padding: 6px 8px;
   }
   h2 { position: absolute; grid-area: auto; width: 1px; height: 1px; overflow: hidden; clip-path: inset(50%) }
@@ -59,22 +59,22 @@ p { margin: 0 }
   .verdict { align-self: stretch; min-height: 0; padding: 0 10px; font-size: 0.9rem; line-height: 1.2; text-align: center }
   .playable { font-size: 1.05rem }
   .remark { align-self: center; font-size: 0.8rem }
-  .actions { grid-template-columns: repeat(4, auto); gap: 4px }
-  .actions > :global(button), .size button { gap: 4px; height: 38px; font-size: 0.85rem }
-  .sizes { grid-template-columns: 8fr 7fr; gap: 12px }
-  .size { grid-template-columns: 36px 1fr 36px; font-size: 0.85rem }
+  .actions { display: flex; flex-wrap: wrap; gap: 4px }
+  .actions > :global(button), .size button { flex: auto; gap: 4px; height: 38px; font-size: 0.85rem }
+  .sizes { display: flex; flex-wrap: wrap; gap: 6px 12px }
+  .size { flex: auto; grid-template-columns: 36px 1fr 36px; font-size: 0.85rem }
 }
 
 @media (width < 1000px) and (height < 500px) and (orientation: landscape) {
   .editor {
     grid-template:
-      "stage verdict" minmax(38px, 1fr)
+      "stage verdict" minmax(2.375rem, 1fr)
       "stage brushes" minmax(87px, 1.7fr)
-      "stage remark" 20px
+      "stage remark" minmax(1.25rem, auto)
       "stage sizes" auto
-      "stage actions" auto / minmax(0, 1fr) clamp(300px, 48vw, 400px);
+      "stage actions" auto / minmax(0, 1fr) clamp(min(18.75rem, 65vw), 48vw, 25rem);
     row-gap: 5px;
     max-width: none;
-    height: max(100svh - 56px, 256px);
+    min-height: max(100svh - 56px, 256px);
   }
 }

@@ -7,9 +7,10 @@
 
 .result, .result-room { grid-area: pad; display: grid; gap: 10px; align-content: center; padding: 16px; border: 1px solid var(--edge) }
 /* An ending has the status line's room too, unless a hint is there. */
-.sr-only ~ .result { grid-row-start: news }
+.sr-only ~ .result { grid-row-start: news; contain: size }
 .headline { margin: 0; font: 700 1.7rem/1.1 var(--font-heading) }
 :is(.result, .result-room) p { margin: 0; color: var(--dim) }
+.primary, .button { height: auto; white-space: normal }
 .won { border-color: var(--gold); box-shadow: 0 0 36px #ffc93c33 }
 .won .headline { color: var(--gold) }
 .new button { opacity: 0.6; pointer-events: none }
@@ -30,5 +31,5 @@
 @media (width < 1000px) and (height < 330px) and (orientation: landscape) {
   .news, .news-room { min-height: 2.9rem; padding-block: 0; line-height: 1.2 }
   .result, .result-room { gap: 2px; padding-block: 2px }
-  .primary, .button { height: auto; min-height: 32px; padding-block: 0 }
+  .primary, .button { min-height: 2rem; padding-block: 0 }
 }

@@ -2,6 +2,7 @@
   grid-area: 1 / 1;
   width: 100%;
   height: 100%;
+  contain: size;
   background: linear-gradient(#0b0d26, #231a55 55%, #6b3275);
 }
 .stars { stroke: #fff; stroke-width: 1.4; stroke-linecap: round; opacity: 0.45 }
