@@ -39,13 +39,13 @@ It's written in Stet, whose pages are experimental, and has only been tried in C
 - A tap takes its step at once, with no preview, since Undo is free.
 - A tap or click on the square makes the same move whether or not the crowd has finished moving. During a surge, it counts from where the surge leaves You. So two quick taps on one spot are two moves.
 - A reload, Back, the editor or another crowd drops the game in progress, without asking. Going between two addresses of the same city or party doesn't.
-- For the first second after an ending appears, its button is dimmed, and taps and clicks on the ending do nothing. The ending covers the pad's place, so one tap too many never skips it. The tools work at once, and so does Enter, which always presses the ending's button as if it were meant.
+- For the first second after an ending appears, its button is dimmed, and taps and clicks on the ending do nothing. The ending covers the pad's place, so one tap too many never skips it. The tools work at once, and so does Enter, which counts as meant even if it was pressing the pad a moment before.
 - No ending or message moves the tools, since room is kept for the longest. The page scrolls to show an ending only after that second, and only if the tools are out of sight.
 - A hint stays until the position changes.
 - A puzzle has exactly one player and one friend. You start in one of the first two columns, and Robin in one of the last two, which counts as opposite sides. In the cities and after-parties, both start against the edge.
 - An address opens the crowd that it names, or the page says that it couldn't. One that has `city`, `own`, `party` or `crowd` but leads to no crowd opens the tour, with a notice that stays until a move is made or another crowd is opened. If it has `city`, that alone decides, and otherwise `own` alone does. `?editor` opens the editor, unless the address has one of those four. Other parameters are ignored.
 - An after-party's address always opens the same crowd, even in a later version of the page. So a new way of making crowds would need a new kind of address.
-- With a browser font of 16 to 24 pixels, nothing covers a button or leaves the backdrop. The page grows with its text, and scrolls if it has to.
+- With a browser font of 16 to 24 pixels, in a window at least 320 wide, nothing covers a button or leaves the backdrop. The page grows with its text, and scrolls if it has to.
 - On a phone held sideways, the whole square, the count, the status line, the pad and the tools are on the first screen, and so are an ending and its button. The advice, the list of counts, Edit this crowd and Copy link are below them. That's the layout of any window that's wider than it's tall, and is under 1000 pixels wide and 500 high. With the usual font of 16 pixels, it all fits down to 640 wide and 280 high, and the pad's buttons and the tools are at least 30 pixels each way. A smaller window or a larger font may need a scroll.
 - Saving a win never removes a name from progress that can be read. A name that the page doesn't know is neither shown nor counted, and stays saved. Progress that can't be read at all starts afresh.
 
