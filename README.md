@@ -11,8 +11,6 @@ A tour of twelve cities follows midnight west, and teaches one trick at a time. 
 | Undo, redo or restart | Z, Y or R | Their buttons, or a past number in the countdown |
 | Get a hint | H | Hint |
 
-Space presses a button if you've tabbed to it. Dashed rings show where you and Robin are about to be shoved if you stand still. To see that for a step, point at it, or tab to it on the pad. They go back to standing still if that step is blocked, and after any move that isn't made on the pad.
-
 In the editor, the arrow keys choose a spot, and Space or Enter paints it. Tab reaches the brushes and the other buttons, and Z and Y undo and redo.
 
 It's written in Stet, whose pages are experimental, and has only been tried in Chromium. It needs Node 22.15 or later.
@@ -25,52 +23,78 @@ It's written in Stet, whose pages are experimental, and has only been tried in C
 
 ## The rules
 
-[SPEC.md](SPEC.md) gives four: a reveler steps unaided exactly on the multiples of their hat, opposing pushes cancel, nobody shares a square, and every crowd has a checked solution while standing still never wins. These settle what it leaves open.
+[SPEC.md](SPEC.md) gives the rules that the game began with. These settle what it leaves open.
 
+### What must always hold
+
+- An address opens the crowd that it names, or the page says that it couldn't.
+- A shared address opens the same crowd for anyone and for good, even in a later version of the page. For a private party, that's exactly the crowd that was drawn. So a new way of making after-parties would need a new kind of address.
+- The editor's verdict is exactly true of the crowd on the screen.
+- Only your edits change your draft. Playing, or opening someone's link, never does.
+- Saving a win never removes a name from progress that can be read.
+- One press of Space does one thing at most. On a pad button that's been tabbed to, it makes the move that the rings forecast, wherever the pointer is.
+- One tap, click or Space too many never skips an ending.
+- A tap or click on the square makes the same move whether or not the crowd has finished moving.
+- Nothing covers a button or leaves the backdrop, with a browser font of 16 to 24 pixels in a window at least 320 wide. The page grows with its text, and scrolls if it has to.
+
+### Steps and shoves
+
+- A crowd has exactly one You and one Robin. You start in one of the first two columns, and Robin in one of the last two, which counts as opposite sides. In the cities and after-parties, both start against the edge.
 - You always move the same friend, and Robin moves only when pushed. You may stand still, and you can't push or walk out of the square. The clock waits for you.
 - A count has two beats: those facing left or right go first, and then those facing up or down. So revelers whose paths cross both get their step.
 - Pushes that meet head on cancel completely, even two against one. So do two that want the same empty spot. A canceled push goes no further, so it doesn't contest a gap beyond the reveler who stopped it.
 - The square has no walls, so only an opposing push can stop a reveler. Whoever goes over the edge is gone, and if that's you or Robin, the game is lost.
 - Side by side means sharing an edge, after 1 has been called and its revelers have moved.
-- One press of Space does one thing at most. It presses a button that the keyboard has tabbed to, and otherwise stands still. After an arrow key, a click or a tap, it stands still until the next Tab. The focus that an ending gives to its own button isn't tabbing, so one Space too many never skips an ending.
-- If the button that was tabbed to has gone gray, as Undo does at 10, Space does nothing. If it has gone altogether, as Try again does, Space stands still.
-- On a pad button that's been tabbed to, the rings forecast the move that Space would make, wherever the pointer is.
-- Z, Y, R and H go by the letter that's typed, and not by the key's place on the keyboard.
-- A tap takes its step at once, with no preview, since Undo is free.
-- A tap or click on the square makes the same move whether or not the crowd has finished moving. During a surge, it counts from where the surge leaves You. So two quick taps on one spot are two moves.
-- A reload, Back, the editor or another crowd drops the game in progress, without asking. Going between two addresses of the same city or party doesn't.
-- For the first second after an ending appears, its button is dimmed, and taps and clicks on the ending do nothing. The ending covers the pad's place, so one tap too many never skips it. The tools work at once, and so does Enter, which counts as meant even if it was pressing the pad a moment before.
-- No ending or message moves the tools, since room is kept for the longest. The page scrolls to show an ending only after that second, and only if the tools are out of sight.
+
+### Rings and hints
+
+- Dashed rings show where you and Robin are about to be shoved if you stand still. To see that for a step, point at it, or tab to it on the pad. They go back to standing still if that step is blocked, and after any move that isn't made on the pad.
 - A hint stays until the position changes.
-- A puzzle has exactly one player and one friend. You start in one of the first two columns, and Robin in one of the last two, which counts as opposite sides. In the cities and after-parties, both start against the edge.
-- An address opens the crowd that it names, or the page says that it couldn't. One that has `city`, `own`, `party` or `crowd` but leads to no crowd opens the tour, with a notice that stays until a move is made or another crowd is opened. If it has `city`, that alone decides, and otherwise `own` alone does. `?editor` opens the editor, unless the address has one of those four. Other parameters are ignored.
-- An after-party's address always opens the same crowd, even in a later version of the page. So a new way of making crowds would need a new kind of address.
-- With a browser font of 16 to 24 pixels, in a window at least 320 wide, nothing covers a button or leaves the backdrop. The page grows with its text, and scrolls if it has to.
-- On a phone held sideways, the whole square, the count, the status line, the pad and the tools are on the first screen, and so are an ending and its button. The advice, the list of counts, Edit this crowd and Copy link are below them. That's the layout of any window that's wider than it's tall, and is under 1000 pixels wide and 500 high. With the usual font of 16 pixels, it all fits down to 640 wide and 280 high, and the pad's buttons and the tools are at least 30 pixels each way. A smaller window or a larger font may need a scroll.
-- Saving a win never removes a name from progress that can be read. A name that the page doesn't know is neither shown nor counted, and stays saved. Progress that can't be read at all starts afresh.
 
-### A crowd of your own
+### Keys, taps and clicks
 
-These three must always hold:
+- Space presses a button that the keyboard has tabbed to, and otherwise stands still. After an arrow key, a click or a tap, it stands still until the next Tab.
+- If the button that was tabbed to has gone gray, as Undo does at 10, Space does nothing. If it has gone altogether, as Try again does, Space stands still.
+- Z, Y, R and H go by the letter that's typed, and not by the key's place on the keyboard.
+- A tap takes its step at once, with no preview, since Undo is free. During a surge, a tap or click on the square counts from where the surge leaves You. So two quick taps on one spot are two moves.
 
-- The verdict is exactly true of the crowd on the screen.
-- A copied link opens exactly the crowd that was drawn, for anyone and for good, and every crowd that can be played can be won, but not by standing still.
-- Only your edits change your draft. Playing, or opening someone's link, never does.
+### Endings
 
-And these are the editor's rules:
+- An ending covers the pad's place. For its first second, its button is dimmed, and taps and clicks on the ending do nothing. The tools work at once.
+- An ending gives the focus to its own button. That isn't tabbing, so Space doesn't press it. Enter does, and always counts as meant, even straight after it pressed Stand.
+- No ending or message moves the tools, since room is kept for the longest. The page scrolls to show an ending only after its first second, and only if the tools are out of sight.
+
+### Addresses
+
+- If an address has `city`, that alone decides its crowd. Otherwise `own` alone does, and otherwise `party` and `crowd` do. `?editor` opens the editor, unless the address has one of those four. Other parameters are ignored.
+- An address that has one of the four but leads to no crowd opens the tour, with a notice that stays until a move is made or another crowd is opened.
+- An address such as `/?own=5x3-eee3de-PeeeF-10reeee` has the columns by the rows, and then each row from the top. `e` is an empty spot, `P` is You, `F` is Robin, and a reveler is a hat and `l`, `r`, `u` or `d`. Any other spelling leads to no crowd, and so does a crowd that the editor couldn't make or wouldn't let you play.
+- Copy link is in the editor, private parties and after-parties. It copies the crowd's whole address, without any other parameters, or shows it to copy by hand if the browser refuses.
+
+### What's remembered
+
+- A game in progress isn't saved. A reload, Back, the editor or another crowd drops it, without asking. Going between two addresses of the same city or party doesn't.
+- Solved cities are saved. A saved name that the page doesn't know is neither shown nor counted. Winning a party solves no city, even if it has a city's crowd.
+- The draft is saved, even if it can't be played, and a browser's tabs share it.
+- Progress that can't be read at all starts afresh. So does a draft that can't be read, and that costs no solved city.
+
+### The editor
 
 - "Make a crowd", in the Cities dialog, opens your draft. The first is 7 columns by 5 rows, with only You and Robin, in row 3. "Edit this crowd" puts the start of the crowd that you're playing in place of your draft, as one edit.
-- You pick a brush, and then spots. A reveler replaces any reveler on the spot, and a friend can't be covered or erased. You move only to a free spot in the first two columns, and Robin only to one in the last two.
+- You pick a brush, and then spots, which are painted by a click or a tap, and not by dragging. Picking a hat or a facing picks the reveler's brush too.
+- A reveler replaces any reveler on the spot, and a friend can't be covered or erased. A friend moves only to a free spot in the two columns where they may start.
 - The square has 5 to 9 columns and 3 to 7 rows. A row comes or goes at the bottom, and a column just left of Robin's, wherever Robin is. Its revelers go with it, and a row with a friend in it can't be removed.
-- Picking a hat or a facing picks the reveler's brush too. A spot is painted by a click or a tap, and not by dragging.
 - A refused edit says why, and that includes a size beyond the limits. Neither it nor one that changes nothing counts as an edit, so neither costs a Redo.
-- Undo and Redo go through all of this visit's edits, even after playing. A reload keeps the draft and drops its history. A saved draft that can't be read starts afresh, and costs no solved city.
-- A browser's tabs share one draft. An edit in one drops the others' histories, so that their Undo can't erase it.
+- Undo and Redo go through all of this visit's edits, even after playing. A reload drops that history. So does an edit in another tab, so that Undo can't erase it.
 - The verdict says how many sequences of ten allowed moves win. If none does, it gives the fewest steps short of any ending at midnight, or else says that one of you is always swept out. It's worked out with each edit, so it's never late.
-- If standing still throughout wins, it counts as one of the ways, and the verdict adds that the crowd can't be played. It's still saved, and can be edited further.
-- Play and Copy link can be pressed only while there's a way to win, and standing still isn't one. Play opens the crowd as a "Private party", at its own address, and Back returns to the editor. Winning one solves no city, even if it's a city's crowd.
-- Private parties and after-parties have Copy link too. It copies the crowd's whole address, without any other parameters, or shows it to copy by hand if the browser refuses.
-- An address such as `/?own=5x3-eee3de-PeeeF-10reeee` has the columns by the rows, and then each row from the top. `e` is an empty spot, `P` is You, `F` is Robin, and a reveler is a hat and `l`, `r`, `u` or `d`. Any other spelling, a crowd that the editor couldn't make, one with no way to win, or one that standing still wins, leads to no crowd.
+- A draft can be played or shared only while there's a way to win, and standing still throughout isn't one. If standing still wins, the verdict counts it as one of the ways, and adds that the crowd can't be played.
+- Play opens the crowd as a "Private party", at its own address, and Back returns to the editor.
+
+### A phone held sideways
+
+- The sideways layout is for any window that's wider than it's tall, and is under 1000 pixels wide and 500 high.
+- The whole square, the count, the status line, the pad and the tools are on the first screen, and so are an ending and its button. The advice, the list of counts, Edit this crowd and Copy link are below them.
+- With the usual font of 16 pixels, that fits down to 640 wide and 280 high, and the pad's buttons and the tools are at least 30 pixels each way. A smaller window or a larger font may need a scroll.
 
 ## What's proved
 
