@@ -1,5 +1,5 @@
-import test_tabs { BrowserTab, css, open_blank_tab, open_tab, wait }
-import ./page_helpers { open_quiet_tab, play_moves }
+import test_tabs { BrowserTab, css, open_tab }
+import ./page_helpers { open_quiet_tab, open_touch_tab, play_moves }
 
 with test_tabs
 
@@ -53,10 +53,7 @@ test "the forecast follows the pointer, and otherwise supposes that the player s
 }
 
 test "the largest crowd fits a phone, and can be played by touch" {
-  tab = open_blank_tab()
-  tab.add_touch_screen()
-  tab.resize(360, 740)
-  tab.visit("/?city=san_francisco")
+  tab = open_touch_tab("/?city=san_francisco", 360, 740, is_animated: true)
   expect not tab.overflows_horizontally(css("html"))
   tab.tap(css(".target[data-move=right]"))
   expect tab.texts(css(".current b")) == ["9"]

@@ -1,5 +1,5 @@
 import test_tabs { BrowserTab, css, open_tab, wait }
-import ./page_helpers { current_count, is_at, open_phone, open_quiet_tab, play_moves }
+import ./page_helpers { current_count, is_at, open_quiet_tab, open_touch_tab, play_moves }
 
 with test_tabs
 
@@ -59,7 +59,7 @@ test "just the steps that can't be taken are dimmed" {
 test "after an ending, two clicks on Undo take back two moves" {
   set_time_limit(120s)
   (width, height) = each((1280, 800), (1366, 650), (390, 800))
-  tab = open_phone("/?city=auckland", width, height)
+  tab = open_touch_tab("/?city=auckland", width, height)
   play_moves(tab, each("..........", ">>v......."))
   expect tab.count(css(".result")) == 1
   tab.hover("Undo")
@@ -86,7 +86,7 @@ test "tools that are in sight keep still, whatever ending or message comes or go
   (width, height) = each(sizes)
 
   // Buttons are taller on a touch screen.
-  tab = if each(true, false) { open_phone("/", width, height) } else { open_quiet_tab("/") }
+  tab = if each(true, false) { open_touch_tab("/", width, height) } else { open_quiet_tab("/") }
   tab.resize(width, height)
   for (city, moves) in last_moves {
     tab.visit("/?city={city}")
@@ -107,7 +107,7 @@ test "tools that are in sight keep still, whatever ending or message comes or go
 }
 
 test "but if the tools are out of sight, the page scrolls to show an ending" {
-  tab = open_phone("/?city=san_francisco", 360, 640)
+  tab = open_touch_tab("/?city=san_francisco", 360, 640)
   expect tab.bounding_box(css(".tools")).y > 640.0
   play_moves(tab, "..........")
   wait(1s)

@@ -1,36 +1,33 @@
-import test_tabs { BrowserTab, css, open_tab }
+import test_tabs { css, open_tab }
 import ./editor_helpers { always_swept_out, dab, open_editor, spot, verdict }
 import ./page_helpers { current_count, is_at, open_quiet_tab, play_moves, press_moves, tab_to }
 
 with test_tabs
 
-// Tabs to a button in the direction that's given, and presses it.
-fn reach(tab: BrowserTab, key: Str, label: Str, by: Str) {
-  for _ in 0..40 {
-    if tab.is_focused(label) { return tab.press(by) }
-    tab.press(key)
-  }
-
-  panic("{key} doesn't reach {label}")
-}
-
 test "a crowd can be made and copied by keyboard alone" {
   key = each("space", "enter")
   tab = open_tab("/")
-  reach(tab, "tab", "Cities", key)
-  reach(tab, "tab", "Make a crowd", key)
+  tab_to(tab, "Cities", with_key: "tab")
+  tab.press(key)
+  tab_to(tab, "Make a crowd")
+  tab.press(key)
   expect verdict(tab) == "23,622 ways to win."
-  reach(tab, "tab", "Copy link", key)
+  tab_to(tab, "Copy link")
+  tab.press(key)
   expect (tab.copied() else "").ends_with("?own=7x5-eeeeeee-eeeeeee-PeeeeeF-eeeeeee-eeeeeee")
 
-  reach(tab, "tab", "Hat 10", key)
-  reach(tab, "tab", "Facing right", key)
+  tab_to(tab, "Hat 10")
+  tab.press(key)
+  tab_to(tab, "Facing right")
+  tab.press(key)
   press_moves(tab, ">>>>>vv")
   tab.press(key)
   expect is_at(tab, "Hat 10 facing right", 6, 3) and verdict(tab) == always_swept_out
 
-  reach(tab, "tab", "Facing left", key)
-  reach(tab, "shift+tab", spot(6, 3), key)
+  tab_to(tab, "Facing left")
+  tab.press(key)
+  tab_to(tab, spot(6, 3), with_key: "shift+tab")
+  tab.press(key)
   expect verdict(tab) == "7,560 ways to win."
   tab.press(key)
   tab.press("z")

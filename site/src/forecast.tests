@@ -1,7 +1,7 @@
 import random
-import test_tabs { BrowserTab, css, open_blank_tab, wait }
+import test_tabs { BrowserTab, css, wait }
 import ./game { Game, Move, all_moves }
-import ./page_helpers { open_quiet_tab, play_moves, tab_to }
+import ./page_helpers { open_quiet_tab, open_touch_tab, play_moves, tab_to }
 import ./tour { City }
 import ./words
 
@@ -144,9 +144,7 @@ test "on a pad button that's been tabbed to, Space makes the move that's forecas
 }
 
 test "a finger that has left the pad aims at nothing" {
-  tab = open_blank_tab()
-  tab.add_touch_screen()
-  tab.visit("/?city=london")
+  tab = open_touch_tab("/?city=london", is_animated: true)
   tab.tap("Step down")
   wait(1s)
   game = Game(tour.puzzle_in(:london).crowd).after(:step(:down)) else panic("the step is blocked")

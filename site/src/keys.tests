@@ -1,6 +1,8 @@
 import random
-import test_tabs { BrowserTab, css, open_blank_tab, open_tab, wait }
-import ./page_helpers { current_count, is_at, open_quiet_tab, play_moves, press_moves, tab_to }
+import test_tabs { BrowserTab, css, open_tab, wait }
+import ./page_helpers {
+  current_count, is_at, open_quiet_tab, open_touch_tab, play_moves, press_moves, tab_to,
+}
 
 with test_tabs
 
@@ -83,9 +85,8 @@ test "a Space that's held down does one thing, wherever the focus is or goes" {
 }
 
 test "a Space straight after a tap doesn't press the tapped button again" {
-  tab = open_blank_tab()
-  tab.add_touch_screen()
-  tab.visit("/")
+  tab = open_touch_tab("/", is_animated: true)
+  tab.tap("Unmute")
   tab.tap("Mute")
   play_moves(tab, ".")
   expect current_count(tab) == 9 and tab.is_visible("Unmute")
@@ -93,8 +94,7 @@ test "a Space straight after a tap doesn't press the tapped button again" {
 
 test "nor does Space press any other button that's still down" {
   set_time_limit(120s)
-  tab = open_blank_tab()
-  tab.add_touch_screen()
+  tab = open_touch_tab("/", is_animated: true)
   for label in ["Step right", "Stand still", "Undo", "Restart", "Hint", "Go back to 10", "Cities"] {
     tab.visit("/")
     play_moves(tab, "^")

@@ -1,6 +1,6 @@
 import test_tabs { BoundingBox, BrowserTab, css, open_tab, role, wait }
 import ./editor_helpers { always_swept_out, but_standing_wins, reason_shown, spot, verdict }
-import ./page_helpers { is_at, open_phone, play_moves }
+import ./page_helpers { is_at, open_touch_tab, play_moves }
 import ./party { Turnout }
 import ./tour { City }
 
@@ -89,7 +89,7 @@ fn all_fit(tab: BrowserTab, selector: Str, window: BoundingBox) -> Bool {
 
 test "a phone held sideways shows the largest square, with its buttons and then its ending" {
   (width, height) = each((800, 390), (667, 375))
-  tab = open_phone("/?city=san_francisco", width, height)
+  tab = open_touch_tab("/?city=san_francisco", width, height)
   playing = ".stone, .count, .news, .pad button, .tools button"
   expect tab.bounding_boxes(css(playing)).size == 63 + 1 + 1 + 5 + 4
   expect all_fit(tab, playing, screen(width, height))
@@ -111,7 +111,7 @@ fn can_be_played(tab: BrowserTab, window: BoundingBox) -> Bool {
 test "a sideways phone with as little as 280 pixels under its bars shows the whole game" {
   set_time_limit(120s)
   (width, height) = each((800, 280), (844, 290), (740, 304), (640, 280))
-  tab = open_phone("/?city=san_francisco", width, height)
+  tab = open_touch_tab("/?city=san_francisco", width, height)
   expect can_be_played(tab, screen(width, height))
   tab.visit("/?city=auckland")
   expect can_be_played(tab, screen(width, height))
@@ -133,7 +133,7 @@ fn bare_party(columns: Int, rows: Int) -> Text {
 test "sideways, every crowd can be played from the first screen" {
   set_time_limit(120s)
   (width, height) = each(sideways_sizes)
-  tab = open_phone("/", width, height)
+  tab = open_touch_tab("/", width, height)
   cities = City.all.map(city => "/?city={city.name}")
   parties = Turnout.all.map(turnout => "/?party={turnout.name}&crowd=4294967295")
   own = [(9, 7), (5, 7), (9, 3)].map(((columns, rows)) => bare_party(columns, rows))
@@ -147,7 +147,7 @@ test "sideways, the longest messages and every ending fit too, and the pad keeps
   set_time_limit(120s)
   (width, height) = each(sideways_sizes)
   window = screen(width, height)
-  tab = open_phone("/?city=paris", width, height)
+  tab = open_touch_tab("/?city=paris", width, height)
   pad = tab.bounding_box(css(".pad"))
   play_moves(tab, ".")
   tab.tap("Hint")
@@ -175,7 +175,7 @@ test "sideways, the longest messages and every ending fit too, and the pad keeps
 test "sideways, the fullest desks fit at every height from the promised 280 up" {
   set_time_limit(120s)
   width = each(640, 999)
-  tab = open_phone("/?city=san_francisco", width, 280)
+  tab = open_touch_tab("/?city=san_francisco", width, 280)
 
   // These give the longest message over the pad, and then a hint over an ending.
   for keys in ["up up h left", "space space space space space space space space h"] {
@@ -193,7 +193,7 @@ test "sideways, the fullest desks fit at every height from the promised 280 up" 
 
 test "sideways, the advice and the counts are a scroll away" {
   (width, height) = each(sideways_sizes)
-  tab = open_phone("/?city=san_francisco", width, height)
+  tab = open_touch_tab("/?city=san_francisco", width, height)
   page = tab.bounding_box(css(".night"))
   expect all_fit(tab, ".board, .desk, .advice, .countdown button", page)
   tab.tap("On 7, the ones and sevens surge.")
@@ -202,7 +202,7 @@ test "sideways, the advice and the counts are a scroll away" {
 
 test "sideways, a private party's ending fits, and its other buttons are a scroll away" {
   (width, height) = each(sideways_sizes)
-  tab = open_phone(bare_party(9, 7), width, height)
+  tab = open_touch_tab(bare_party(9, 7), width, height)
   play_moves(tab, ">>>>>>>...")
   expect tab.is_visible("Make a crowd") and can_be_played(tab, screen(width, height))
   page = tab.bounding_box(css(".night"))
@@ -218,7 +218,7 @@ test "the editor's square, brushes and verdict are on the screen together, and k
   set_time_limit(120s)
   (width, height) = each(editor_sizes)
   window = screen(width, height)
-  tab = open_phone("/?city=san_francisco", width, height)
+  tab = open_touch_tab("/?city=san_francisco", width, height)
   tab.tap("Edit this crowd")
   buttons = tab.bounding_boxes(css(".editor button"))
   expect buttons.size == 18 + 4 + 4 and buttons.all(it => it.width >= 28.0 and it.height >= 36.0)
@@ -241,7 +241,7 @@ test "the editor's square, brushes and verdict are on the screen together, and k
 test "so do the words for a crowd that standing still wins, and for a friend who is too far in" {
   set_time_limit(120s)
   (width, height) = each(editor_sizes)
-  tab = open_phone("/?editor", width, height)
+  tab = open_touch_tab("/?editor", width, height)
   buttons = tab.bounding_boxes(css(".editor button"))
   for target in [
     Text("Robin"), spot(6, 3), "Hat 5", "Facing left", spot(7, 3), "You",
@@ -260,7 +260,7 @@ test "so do the words for a crowd that standing still wins, and for a friend who
 
 test "a crowd can be made and copied by taps, on a phone held either way" {
   (width, height) = each((390, 664), (667, 375))
-  tab = open_phone("/", width, height)
+  tab = open_touch_tab("/", width, height)
   for label in ["Cities", "Make a crowd", "Copy link"] { tab.tap(label) }
   expect verdict(tab) == "23,622 ways to win." and tab.is_visible("Link copied.")
   expect (tab.copied() else "").ends_with("?own=7x5-eeeeeee-eeeeeee-PeeeeeF-eeeeeee-eeeeeee")
@@ -278,7 +278,7 @@ test "a crowd can be made and copied by taps, on a phone held either way" {
 
 test "the Cities dialog shows Make a crowd without scrolling, on a laptop or an upright phone" {
   (width, height) = each((390, 664), (1366, 768))
-  tab = open_phone("/", width, height)
+  tab = open_touch_tab("/", width, height)
   tab.tap("Cities")
   expect is_inside(tab.bounding_box("Make a crowd"), tab.bounding_box(css("dialog")))
 }

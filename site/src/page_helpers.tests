@@ -8,10 +8,17 @@ pub fn open_quiet_tab(address: Str) -> BrowserTab {
   tab
 }
 
-pub fn open_phone(address: Str, width: Int, height: Int) -> BrowserTab {
+// A muted tab on a touch screen, which still has a mouse and keys. Unless it's animated, guests
+// jump to their spots, so that they can be measured at once.
+pub fn open_touch_tab(
+  address: Str,
+  width: Int = 1280,
+  height: Int = 800,
+  is_animated: Bool = false,
+) -> BrowserTab {
   tab = open_blank_tab()
   tab.add_touch_screen()
-  tab.set_reduced_motion(true)
+  tab.set_reduced_motion(not is_animated)
   tab.resize(width, height)
   tab.visit(address)
   tab.tap("Mute")
@@ -59,15 +66,20 @@ pub fn go_on(tab: BrowserTab, label: Str) {
   tab.click(label)
 }
 
-// Presses Tab until this button has the focus, going backward for one in the masthead.
-pub fn tab_to(tab: BrowserTab, label: Str) {
-  key = if tab.count(css("nav [aria-label='{label}']")) == 1 { "shift+tab" } else { "tab" }
+// Presses Tab until the target has the focus. Unless a key is given, it goes backward for a button
+// in the masthead.
+pub fn tab_to(tab: BrowserTab, target: Str, with_key: Str? = none) {
+  key = with_key else (if is_in_masthead(tab, target) { "shift+tab" } else { "tab" })
   for _ in 0..30 {
     tab.press(key)
-    if tab.is_focused(label) { return }
+    if tab.is_focused(target) { return }
   }
 
-  panic("Tab doesn't reach {label}")
+  panic("{key} doesn't reach {target}")
+}
+
+fn is_in_masthead(tab: BrowserTab, label: Str) -> Bool {
+  tab.count(css("nav [aria-label='{label}']")) == 1
 }
 
 pub fn current_count(tab: BrowserTab) -> Int {

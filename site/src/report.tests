@@ -1,6 +1,6 @@
 import test_tabs { BoundingBox, BrowserTab, becomes_true, css, wait }
 import ./page_helpers {
-  Pointer, current_count, open_phone, open_quiet_tab, play_moves, press_at, press_moves, status,
+  Pointer, current_count, open_quiet_tab, open_touch_tab, play_moves, press_at, press_moves, status,
   tally,
 }
 
@@ -90,7 +90,7 @@ const phones: List<(Int, Int)> = [(390, 664), (390, 800), (800, 390)]
 test "one tap too many on Stand doesn't skip a win, and a tap that's meant goes on" {
   set_time_limit(120s)
   (width, height) = each(phones)
-  tab = open_phone("/?city=auckland", width, height)
+  tab = open_touch_tab("/?city=auckland", width, height)
   play_moves(tab, ">>v")
   tap_place_of_stand(tab, 8, each(600ms, 300ms, 900ms))
   expect tab.texts(css(".brief h2")) == ["Auckland"] and tab.is_visible("Happy New Year!")
@@ -103,7 +103,7 @@ test "one tap too many on Stand doesn't skip a win, and a tap that's meant goes 
 test "nor does it skip a loss" {
   set_time_limit(120s)
   (width, height) = each(phones)
-  tab = open_phone("/?city=auckland", width, height)
+  tab = open_touch_tab("/?city=auckland", width, height)
   tap_place_of_stand(tab, 11, 600ms)
   wait(2s)
   expect tab.texts(css(".result > *")) == endings[2].2 and tab.count(css(".past")) == 10
@@ -134,7 +134,7 @@ test "for a second, no press where the pad was changes an ending or its focus, a
     (320, 800, Pointer.mouse),
     (667, 331, Pointer.finger),
   )
-  tab = open_phone("/", width, height)
+  tab = open_touch_tab("/", width, height)
   for (address, moves) in finished_games {
     tab.visit(address)
     tab.hover("Step down")
@@ -158,7 +158,7 @@ test "for a second, no press where the pad was changes an ending or its focus, a
 }
 
 test "nor does the page scroll in that second, and bring a tool under a finger that's on the square" {
-  tab = open_phone("/?city=san_francisco", 360, 640)
+  tab = open_touch_tab("/?city=san_francisco", 360, 640)
   square = tab.bounding_box(css(".board"))
   press_moves(tab, ">.>.v>v>>^")
   expect becomes_true(1s, () => tab.count(css(".result")) == 1)

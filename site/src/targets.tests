@@ -1,21 +1,12 @@
-import test_tabs { BrowserTab, css, open_blank_tab, wait }
+import test_tabs { BrowserTab, css, wait }
 import ./game { all_moves }
 import ./helpers { draft_of, played }
 import ./link
-import ./page_helpers { Pointer, current_count, is_at, press_at, press_moves }
+import ./page_helpers { Pointer, current_count, is_at, open_touch_tab, press_at, press_moves }
 import ./plain
 import ./words
 
 with test_tabs
-
-// The crowd's moves are animated here.
-fn open_square(address: Str) -> BrowserTab {
-  tab = open_blank_tab()
-  tab.add_touch_screen()
-  tab.visit(address)
-  tab.tap("Mute")
-  tab
-}
 
 // Presses whatever is in the middle of a spot. Columns and rows count from 1.
 fn press_spot(tab: BrowserTab, pointer: Pointer, column: Int, row: Int) {
@@ -27,7 +18,7 @@ test "a press during a surge counts from where the surge leaves the player" {
   pointer = each(Pointer.all)
   (last_column, fourth_move, ends_in_column) =
     each((4, some("Stand still"), 4), (5, some("Step right"), 5), (2, none, 4))
-  tab = open_square("/?city=auckland")
+  tab = open_touch_tab("/?city=auckland", is_animated: true)
   for (column, row) in [(2, 2), (3, 2), (3, 3), (last_column, 3)] {
     press_spot(tab, pointer, column, row)
     wait(200ms)
@@ -54,7 +45,7 @@ test "at any moment of a surge or after it, a spot makes just the move that lead
   set_time_limit(120s)
   (crowd, moves) = each(surges)
   pointer = each(Pointer.all)
-  tab = open_square("/?own={link.spell(draft_of(crowd))}")
+  tab = open_touch_tab("/?own={link.spell(draft_of(crowd))}", is_animated: true)
   game = played(crowd, moves)
   cells = plain.cells_of(game.crowd)
   press_moves(tab, moves[..moves.size - 1])
@@ -79,7 +70,7 @@ test "at any moment of a surge or after it, a spot makes just the move that lead
 }
 
 test "so two quick presses on one spot step there and then stand still" {
-  tab = open_square("/?city=auckland")
+  tab = open_touch_tab("/?city=auckland", is_animated: true)
   tab.point_at(css(".board"), 100.0, 100.0)
   tab.double_click(css(".board"))
   expect tab.texts(css(".past small")) == ["Step right", "Stand still"]
