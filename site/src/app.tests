@@ -1,5 +1,5 @@
 import test_tabs { css, open_tab, wait }
-import ./page_helpers { is_at, play_moves, status }
+import ./page_helpers { current_count, is_at, moves_made, play_moves, status }
 
 with test_tabs
 
@@ -137,15 +137,15 @@ test "a key that's held down makes just one move" {
   tab.key_down("space")
   for _ in 0..3 { tab.key_repeat("space") }
   tab.key_up("space")
-  expect tab.texts(css(".current b")) == ["9"]
+  expect current_count(tab) == 9
 }
 
 test "Space stands still, and doesn't also press the button that was last clicked" {
   tab = open_tab("/")
   tab.click("Step right")
   play_moves(tab, ".")
-  expect tab.texts(css(".past small")) == ["Step right", "Stand still"]
-  expect is_at(tab, "You", 2, 2) and tab.texts(css(".current b")) == ["8"]
+  expect moves_made(tab) == ["Step right", "Stand still"]
+  expect is_at(tab, "You", 2, 2) and current_count(tab) == 8
 }
 
 test "random clicks never break the page" {

@@ -1,5 +1,5 @@
 import test_tabs { BrowserTab, css, open_tab }
-import ./page_helpers { open_quiet_tab, open_touch_tab, play_moves }
+import ./page_helpers { current_count, open_quiet_tab, open_touch_tab, play_moves }
 
 with test_tabs
 
@@ -56,7 +56,7 @@ test "the largest crowd fits a phone, and can be played by touch" {
   tab = open_touch_tab("/?city=san_francisco", 360, 740, is_animated: true)
   expect not tab.overflows_horizontally(css("html"))
   tab.tap(css(".target[data-move=right]"))
-  expect tab.texts(css(".current b")) == ["9"]
+  expect current_count(tab) == 9
 }
 
 test "the forecast shows where the friend will be shoved" {

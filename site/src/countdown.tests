@@ -1,15 +1,15 @@
 import test_tabs { css, open_tab }
-import ./page_helpers { is_at, open_quiet_tab, play_moves }
+import ./page_helpers { current_count, is_at, moves_made, open_quiet_tab, play_moves, status }
 
 with test_tabs
 
 test "the countdown lists the moves that were made, and goes back to any of them" {
   tab = open_tab("/")
   play_moves(tab, ">>v.")
-  expect tab.texts(css(".past small")) == ["Step right", "Step right", "Step down", "Stand still"]
-  expect tab.texts(css(".current b")) == ["6"]
+  expect moves_made(tab) == ["Step right", "Step right", "Step down", "Stand still"]
+  expect current_count(tab) == 6
   tab.click("Go back to 9")
-  expect tab.texts(css(".current b")) == ["9"] and is_at(tab, "You", 2, 2)
+  expect current_count(tab) == 9 and is_at(tab, "You", 2, 2)
 }
 
 test "pointing at a later count lights up its revelers for as long as the pointer stays" {
@@ -33,5 +33,5 @@ test "each count shows the hats in the crowd that divide it" {
   tab = open_tab("/?city=new_york")
   hats = List.filled_by(10, row => tab.texts(css("li:nth-child({row + 1}) .hat")).join(" "))
   expect hats == ["2 5 10", "3 9", "2 4 8", "7", "2 3 6", "5", "2 4", "3", "2", ""]
-  expect tab.texts(css(".news")) == ["Your move. On 10, the twos, fives and tens surge."]
+  expect status(tab) == "Your move. On 10, the twos, fives and tens surge."
 }

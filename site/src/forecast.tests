@@ -1,7 +1,7 @@
 import random
 import test_tabs { BrowserTab, css, wait }
 import ./game { Game, Move, all_moves }
-import ./page_helpers { open_quiet_tab, open_touch_tab, play_moves, tab_to }
+import ./page_helpers { moves_made, open_quiet_tab, open_touch_tab, play_moves, press_move, tab_to }
 import ./tour { City }
 import ./words
 
@@ -73,7 +73,7 @@ test "whatever came before, the forecast is true of the move that's aimed at, or
         aimed = :stay
       }
       2 => if game.after(move) is some(next) {
-        tab.press(if move is :step(direction) { direction.name } else { "space" })
+        press_move(tab, move)
         (game, aimed) = (next, :stay)
       }
       3 => if game.after(move) is some(next) {
@@ -132,7 +132,7 @@ test "on a pad button that's been tabbed to, Space makes the move that's forecas
       }
 
       last = timeline[timeline.size - 1]
-      expect tab.texts(css(".past small")) == last.moves.map(words.move_name)
+      expect moves_made(tab) == last.moves.map(words.move_name)
       if last.ending() is not none {
         tab.press("r")
         timeline.truncate(1)

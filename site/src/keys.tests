@@ -1,7 +1,7 @@
 import random
 import test_tabs { BrowserTab, css, open_tab, wait }
 import ./page_helpers {
-  current_count, is_at, open_quiet_tab, open_touch_tab, play_moves, press_moves, tab_to,
+  current_count, is_at, moves_made, open_quiet_tab, open_touch_tab, play_moves, press_moves, tab_to,
 }
 
 with test_tabs
@@ -101,7 +101,7 @@ test "nor does Space press any other button that's still down" {
     tab.hover(label)
     tab.pointer_down()
     play_moves(tab, ".")
-    expect tab.texts(css(".past small")) == ["Step up", "Stand still"]
+    expect moves_made(tab) == ["Step up", "Stand still"]
     expect tab.count(css("dialog, .hinted")) == 0
     tab.pointer_up()
   }
@@ -112,7 +112,7 @@ test "a Tab counts before it's let go" {
   tab.focus("Step left")
   tab.key_down("tab")
   play_moves(tab, ".")
-  expect tab.texts(css(".past small")) == ["Step right"]
+  expect moves_made(tab) == ["Step right"]
 }
 
 test "a Tab from the browser's own bar counts, though the page only hears it being let go" {
@@ -202,9 +202,9 @@ test "whatever came before, Space presses just the button that was tabbed to, or
         expect tab.screen() == twin.screen()
       }
     } else {
-      moves = tab.texts(css(".past small"))
+      moves = moves_made(tab)
       take_step([tab, twin], :press("space"))
-      expect tab.texts(css(".past small")) == if was_over { moves } else { moves + ["Stand still"] }
+      expect moves_made(tab) == if was_over { moves } else { moves + ["Stand still"] }
       expect tab.count(css("dialog")) == 0
     }
 

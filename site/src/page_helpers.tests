@@ -1,5 +1,9 @@
 import test_tabs { BrowserTab, css, open_blank_tab, open_tab, role, wait }
 import ./crowd { Crowd, Guest }
+import ./game { Move }
+import ./helpers { moves_of }
+import ./tour { City }
+import ./words
 
 // Sound would move a test from the simulated browser to Chromium, which is slower.
 pub fn open_quiet_tab(address: Str) -> BrowserTab {
@@ -25,17 +29,13 @@ pub fn open_touch_tab(
   tab
 }
 
+pub fn press_move(tab: BrowserTab, move: Move) {
+  tab.press(if move is :step(direction) { direction.name } else { "space" })
+}
+
 // Plays moves such as ">>.^" on the keyboard, without waiting for the crowd.
 pub fn press_moves(tab: BrowserTab, moves: Str) {
-  for char in moves.chars {
-    tab.press(match char {
-      '<' => "left"
-      '>' => "right"
-      '^' => "up"
-      'v' => "down"
-      else => "space"
-    })
-  }
+  for move in moves_of(moves) { press_move(tab, move) }
 }
 
 pub fn play_moves(tab: BrowserTab, moves: Str) {
@@ -83,8 +83,12 @@ fn is_in_masthead(tab: BrowserTab, label: Str) -> Bool {
 }
 
 pub fn current_count(tab: BrowserTab) -> Int {
-  tab.texts(css(".current b")).join("").to_int() else panic("no count is current")
+  [count] = tab.texts(css(".current b")) else panic("there isn't just one current count")
+  count.to_int() else panic("{count} isn't a count")
 }
+
+// The names of the moves that the countdown lists.
+pub fn moves_made(tab: BrowserTab) -> List<Text> { tab.texts(css(".past small")) }
 
 pub fn status(tab: BrowserTab) -> Text { tab.texts(css(".news")).join("") }
 
@@ -93,11 +97,15 @@ pub fn has_notice(tab: BrowserTab) -> Bool {
 }
 
 // What the clock says of the cities that have been solved.
-pub fn tally(tab: BrowserTab) -> Text {
+pub fn tally(tab: BrowserTab) -> Text { texts_on_clock(tab, ".tally").join("") }
+
+pub fn solved_cities(tab: BrowserTab) -> List<Text> { texts_on_clock(tab, ".solved span") }
+
+fn texts_on_clock(tab: BrowserTab, selector: Str) -> List<Text> {
   tab.click("Cities")
-  words_shown = tab.texts(css(".tally")).join("")
+  texts = tab.texts(css(selector))
   tab.click("Close")
-  words_shown
+  texts
 }
 
 // Columns and rows count from 1. board.tests checks that guests are drawn where they're described.
@@ -122,6 +130,11 @@ fn shows_guest(tab: BrowserTab, guest: Guest) -> Bool {
 
   label = "{who}, column {guest.spot.x + 1}, row {guest.spot.y + 1}"
   tab.texts(css(".stage [aria-label='{label}'] text")) == [written]
+}
+
+pub fn win_city(tab: BrowserTab, city: City) {
+  for move in tour.puzzle_in(city).solution { tab.click(words.move_name(move)) }
+  wait(1s)
 }
 
 // Each hint begins with the name of the button to press.

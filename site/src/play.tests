@@ -1,7 +1,7 @@
 import random
 import test_tabs { css, wait }
 import ./game { all_moves }
-import ./page_helpers { open_quiet_tab, shows_crowd, status }
+import ./page_helpers { moves_made, open_quiet_tab, press_move, shows_crowd, status }
 import ./tour { City }
 import ./words
 
@@ -48,7 +48,7 @@ test "however moves and undoing are mixed, the page shows the game that's left" 
       }
       else => {
         move = all_moves[rng.below(all_moves.size)]
-        tab.press(if move is :step(direction) { direction.name } else { "space" })
+        press_move(tab, move)
         if timeline[now].after(move) is some(next) {
           now += 1
           timeline.truncate(now)
@@ -64,7 +64,7 @@ test "however moves and undoing are mixed, the page shows the game that's left" 
     expect (news.contains("leads to Robin") or news.contains("no way to Robin")) == has_asked
     expect news.contains("You can’t push") == has_bumped
 
-    expect tab.texts(css(".past small")) == timeline[now].moves.map(words.move_name)
+    expect moves_made(tab) == timeline[now].moves.map(words.move_name)
     expect tab.is_disabled("Undo") == (now == 0)
     expect tab.is_disabled("Redo") == (now == timeline.size - 1)
   }

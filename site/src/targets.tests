@@ -2,7 +2,9 @@ import test_tabs { BrowserTab, css, wait }
 import ./game { all_moves }
 import ./helpers { draft_of, played }
 import ./link
-import ./page_helpers { Pointer, current_count, is_at, open_touch_tab, press_at, press_moves }
+import ./page_helpers {
+  Pointer, current_count, is_at, moves_made, open_touch_tab, press_at, press_moves,
+}
 import ./plain
 import ./words
 
@@ -27,7 +29,7 @@ test "a press during a surge counts from where the surge leaves the player" {
   wait(1s)
   var moves: List<Text> = ["Step right", "Step right", "Step down"]
   if fourth_move is some(move) { moves.push(move) }
-  expect tab.texts(css(".past small")) == moves and current_count(tab) == 10 - moves.size
+  expect moves_made(tab) == moves and current_count(tab) == 10 - moves.size
   expect is_at(tab, "You", ends_in_column, 3)
 }
 
@@ -62,7 +64,7 @@ test "at any moment of a surge or after it, a spot makes just the move that lead
         press_moves(tab, moves[moves.size - 1..])
         wait(delay)
         press_spot(tab, pointer, column, row)
-        expect tab.texts(css(".past small")) == (game.moves + leading_there).map(words.move_name)
+        expect moves_made(tab) == (game.moves + leading_there).map(words.move_name)
         for _ in 0..=leading_there.size { tab.press("z") }
       }
     }
@@ -73,5 +75,5 @@ test "so two quick presses on one spot step there and then stand still" {
   tab = open_touch_tab("/?city=auckland", is_animated: true)
   tab.point_at(css(".board"), 100.0, 100.0)
   tab.double_click(css(".board"))
-  expect tab.texts(css(".past small")) == ["Step right", "Stand still"]
+  expect moves_made(tab) == ["Step right", "Stand still"]
 }

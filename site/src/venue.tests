@@ -1,10 +1,9 @@
 import json
-import test_tabs { BrowserTab, css, open_tab, role, wait }
+import test_tabs { css, open_tab, role, wait }
 import ./page_helpers {
-  go_on, has_notice, is_at, open_quiet_tab, play_moves, press_moves, shows_crowd, status, tally,
-  win_by_hints,
+  current_count, go_on, has_notice, is_at, open_quiet_tab, play_moves, press_moves, shows_crowd,
+  solved_cities, status, tally, win_by_hints, win_city,
 }
-import ./words
 
 with test_tabs
 
@@ -13,16 +12,14 @@ test "the whole tour can be won, one city after another" {
   tab = open_quiet_tab("/")
   for stop in City.all {
     expect tab.texts(css(".brief h2")) == [stop.title]
-    for move in tour.puzzle_in(stop).solution { tab.click(words.move_name(move)) }
-    wait(1s)
+    win_city(tab, stop)
     expect tab.is_visible("Happy New Year!")
     if stop.next() is some(next) { go_on(tab, "On to {next.title}") }
   }
 
   go_on(tab, "To the after-party")
   expect tab.texts(css(".brief h2")) == ["After-party"]
-  tab.click("Cities")
-  expect tab.is_visible("12 of 12 cities solved")
+  expect tally(tab) == "12 of 12 cities solved"
 
   // With nothing left to solve, the tour starts over.
   tab.visit("/")
@@ -37,9 +34,8 @@ test "a win counts once and outlasts a reload, and a loss doesn't count" {
   tab.reload()
   expect tab.texts(css(".brief h2")) == ["Sydney"]
   play_moves(tab, "..........")
-  tab.click("Cities")
-  expect tab.is_visible("1 of 12 cities solved")
-  expect tab.texts(css(".solved span")) == ["Auckland"]
+  expect tally(tab) == "1 of 12 cities solved"
+  expect solved_cities(tab) == ["Auckland"]
 }
 
 test "being swept away solves no city" {
@@ -47,8 +43,7 @@ test "being swept away solves no city" {
   tab = open_quiet_tab("/?city={city}")
   play_moves(tab, moves)
   expect tab.is_visible("Swept away!")
-  tab.click("Cities")
-  expect tab.is_visible("0 of 12 cities solved")
+  expect tally(tab) == "0 of 12 cities solved"
 }
 
 test "progress that was saved earlier is read, and the tour goes on from its first gap" {
@@ -77,7 +72,7 @@ test "the keys don't play while the clock is open" {
   tab.press("escape")
   expect is_at(tab, "You", 1, 2)
   play_moves(tab, ">.")
-  expect tab.texts(css(".current b")) == ["8"] and tab.count(css("dialog")) == 0
+  expect current_count(tab) == 8 and tab.count(css("dialog")) == 0
 }
 
 test "a mistyped address and damaged progress lead to the start of the tour" {
@@ -98,8 +93,7 @@ test "a win that couldn't be saved is saved with the next one" {
   go_on(tab, "On to Sydney")
   play_moves(tab, ">><^>...>.")
   tab.reload()
-  tab.click("Cities")
-  expect tab.texts(css(".solved span")) == ["Auckland", "Sydney"]
+  expect solved_cities(tab) == ["Auckland", "Sydney"]
 }
 
 test "wins in two tabs are both kept" {
@@ -108,8 +102,7 @@ test "wins in two tabs are both kept" {
   press_moves(one, ">>v......")
   press_moves(other, ">><^>...>.")
   play_moves(one, ".")
-  other.click("Cities")
-  expect other.texts(css(".solved span")) == ["Auckland", "Sydney"]
+  expect solved_cities(other) == ["Auckland", "Sydney"]
 }
 
 test "an after-party can be shared by its address, and winning it solves no city" {
@@ -124,8 +117,7 @@ test "an after-party can be shared by its address, and winning it solves no city
   go_on(tab, "Another crowd")
   expect tab.texts(css(".hat-number")) != hats and tab.texts(css(".count")) == ["10"]
   expect tab.count(css(".stone")) == 48
-  tab.click("Cities")
-  expect tab.is_visible("0 of 12 cities solved")
+  expect tally(tab) == "0 of 12 cities solved"
 }
 
 test "each city on the clock opens that city's crowd" {
@@ -224,17 +216,12 @@ test "the notice goes when a crowd is opened, and Back to the broken address say
   expect has_notice(tab)
 }
 
-fn win(tab: BrowserTab, city: City) {
-  for move in tour.puzzle_in(city).solution { tab.click(words.move_name(move)) }
-  wait(1s)
-}
-
 test "a saved name that the page doesn't know isn't counted, and stays saved" {
   tab = open_quiet_tab("/")
   tab.store(:local, "progress", `{"solved":["auckland","lima","sydney"]}`)
   tab.reload()
   expect tab.texts(css(".brief h2")) == ["Tokyo"] and tally(tab) == "2 of 12 cities solved"
-  win(tab, :tokyo)
+  win_city(tab, :tokyo)
   tab.reload()
   expect tab.texts(css(".brief h2")) == ["Shanghai"] and tally(tab) == "3 of 12 cities solved"
   expect tab.stored(:local, "progress") == `{"solved":["auckland","lima","sydney","tokyo"]}`
@@ -245,7 +232,7 @@ test "progress that can't be read at all starts afresh" {
   tab.store(:local, "progress", each("nonsense", `{"solved":["sydney"`, `{"solved":"sydney"}`))
   tab.reload()
   expect tally(tab) == "0 of 12 cities solved"
-  win(tab, :auckland)
+  win_city(tab, :auckland)
   expect tab.stored(:local, "progress") == `{"solved":["auckland"]}`
 }
 
@@ -269,7 +256,7 @@ test "whatever names are saved, just the tour's are shown, and a win adds its ow
   // Another tab saves them, and this one may not have heard of that by the time that it wins.
   tab = open_quiet_tab("/?city={city.name}")
   tab.store(:local, "progress", progress_text(names), is_heard: is_heard)
-  win(tab, city)
+  win_city(tab, city)
   kept = if names.has(city.name) { names } else { names + [Text(city.name)] }
   expect tab.stored(:local, "progress") == progress_text(kept)
 
@@ -278,18 +265,17 @@ test "whatever names are saved, just the tour's are shown, and a win adds its ow
     (City.all.filter(it => kept.has(it.name)), City.all.filter(it => not kept.has(it.name)))
   expect tab.texts(css(".brief h2")) == [unsolved.first()?.title else "Auckland"]
   expect tally(tab) == "{won.size} of 12 cities solved"
-  tab.click("Cities")
-  expect tab.texts(css(".solved span")) == won.map(it => Text(it.title))
+  expect solved_cities(tab) == won.map(it => Text(it.title))
 }
 
 test "a win that waited for room in storage doesn't remove what another tab saved meanwhile" {
   tab = open_quiet_tab("/")
   tab.set_storage_full(true)
-  win(tab, :auckland)
+  win_city(tab, :auckland)
   tab.set_storage_full(false)
   tab.store(:local, "progress", `{"solved":["lima","rio"]}`, is_heard: each(true, false))
   go_on(tab, "On to Sydney")
-  win(tab, :sydney)
+  win_city(tab, :sydney)
   text = tab.stored(:local, "progress") else ""
   expect text.contains("lima") and text.contains("rio")
   expect text.contains("sydney") or tab.has_text(role(:alert), "couldn't be saved")
