@@ -1,5 +1,5 @@
 import test_tabs { css, open_tab, wait }
-import ./page_helpers { current_count, is_at, moves_made, play_moves, status }
+import ./page_helpers { is_at, play_moves, status }
 
 with test_tabs
 
@@ -130,22 +130,6 @@ test "muting outlasts a reload" {
   tab.reload()
   tab.click("Unmute")
   expect tab.is_visible("Mute")
-}
-
-test "a key that's held down makes just one move" {
-  tab = open_tab("/")
-  tab.key_down("space")
-  for _ in 0..3 { tab.key_repeat("space") }
-  tab.key_up("space")
-  expect current_count(tab) == 9
-}
-
-test "Space stands still, and doesn't also press the button that was last clicked" {
-  tab = open_tab("/")
-  tab.click("Step right")
-  play_moves(tab, ".")
-  expect moves_made(tab) == ["Step right", "Stand still"]
-  expect is_at(tab, "You", 2, 2) and current_count(tab) == 8
 }
 
 test "random clicks never break the page" {

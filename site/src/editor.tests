@@ -1,7 +1,9 @@
 import test_tabs { css, open_tab }
 import ./draft { Draft }
 import ./editor_helpers { always_swept_out, dab, open_editor, reason_shown, spot, verdict }
-import ./page_helpers { go_on, has_notice, is_at, open_quiet_tab, play_moves, shows_crowd, tally }
+import ./page_helpers {
+  go_on, has_notice, is_at, open_quiet_tab, open_touch_tab, play_moves, shows_crowd, tally,
+}
 
 with test_tabs
 
@@ -85,4 +87,22 @@ test "Make a crowd in the editor adds nothing for Back to go through" {
   tab.click("Make a crowd")
   tab.back()
   expect tab.texts(css(".brief h2")) == ["Auckland"]
+}
+
+test "a crowd can be made and copied by taps, on a phone held either way" {
+  (width, height) = each((390, 664), (667, 375))
+  tab = open_touch_tab("/", width, height)
+  for label in ["Cities", "Make a crowd", "Copy link"] { tab.tap(label) }
+  expect verdict(tab) == "23,622 ways to win." and tab.is_visible("Link copied.")
+  expect (tab.copied() else "").ends_with("?own=7x5-eeeeeee-eeeeeee-PeeeeeF-eeeeeee-eeeeeee")
+  for target in [Text("Hat 10"), "Facing right", spot(6, 3)] { tab.tap(target) }
+  expect verdict(tab) == always_swept_out
+    and tab.is_disabled("Play")
+    and tab.is_disabled("Copy link")
+  for target in [Text("Facing left"), spot(6, 3), spot(6, 3)] { tab.tap(target) }
+  expect verdict(tab) == "7,560 ways to win."
+  tab.tap("Undo")
+  expect is_at(tab, "Hat 10 facing right", 6, 3)
+  tab.tap("Undo")
+  expect verdict(tab) == "23,622 ways to win." and tab.is_disabled("Undo")
 }

@@ -1,11 +1,54 @@
 import random
-import test_tabs { BrowserTab, css, wait }
+import test_tabs { BrowserTab, css, open_tab, wait }
 import ./game { Game, Move, all_moves }
-import ./page_helpers { moves_made, open_quiet_tab, open_touch_tab, play_moves, press_move, tab_to }
+import ./page_helpers {
+  is_on_stone, moves_made, open_quiet_tab, open_touch_tab, play_moves, press_move, tab_to,
+}
 import ./tour { City }
 import ./words
 
 with test_tabs
+
+test "the forecast follows the pointer, and otherwise supposes that the player stands still" {
+  tab = open_tab("/")
+  route = css(".for-player polyline")
+  play_moves(tab, ">>")
+  expect tab.count(route) == 0
+  tab.hover(each(css(".target[data-move=down]"), "Step down"))
+  expect tab.attribute(route, "points") == "200,200 300,200"
+  tab.hover("Undo")
+  expect tab.count(route) == 0
+  play_moves(tab, "v.")
+  expect tab.attribute(route, "points") == "300,200 400,200"
+  expect is_on_stone(tab, ".for-player circle", 5, 3)
+}
+
+test "the forecast shows where the friend will be shoved" {
+  tab = open_tab("/?city=new_york")
+  play_moves(tab, ".")
+  expect tab.attribute(css(".for-friend polyline"), "points") == "800,300 800,400"
+}
+
+test "the forecast puts a cross on the curb where a friend is about to be swept out" {
+  tab = open_quiet_tab("/?city=paris")
+  play_moves(tab, "..")
+  expect tab.attribute(css(".for-friend polyline"), "points") == "700,200 750,200"
+  expect tab.count(css(".for-friend .exit")) == 1 and tab.count(css(".forecast circle")) == 0
+
+  tab.visit("/?city=mumbai")
+  play_moves(tab, ">>")
+  tab.hover("Step left")
+  expect tab.attribute(css(".for-player polyline"), "points") == "100,400 100,450"
+  expect tab.count(css(".for-player .exit")) == 1
+}
+
+test "after a move, the forecast forgets the one that was pointed at" {
+  tab = open_quiet_tab("/")
+  play_moves(tab, ">>")
+  tab.hover("Step up")
+  play_moves(tab, "v.")
+  expect tab.attribute(css(".for-player polyline"), "points") == "300,200 400,200"
+}
 
 test "a player who is about to click the same step again is warned that it sweeps them out" {
   tab = open_quiet_tab("/?city=london")

@@ -6,6 +6,22 @@ import ./page_helpers {
 
 with test_tabs
 
+test "a key that's held down makes just one move" {
+  tab = open_tab("/")
+  tab.key_down("space")
+  for _ in 0..3 { tab.key_repeat("space") }
+  tab.key_up("space")
+  expect current_count(tab) == 9
+}
+
+test "Space stands still, and doesn't also press the button that was last clicked" {
+  tab = open_tab("/")
+  tab.click("Step right")
+  play_moves(tab, ".")
+  expect moves_made(tab) == ["Step right", "Stand still"]
+  expect is_at(tab, "You", 2, 2) and current_count(tab) == 8
+}
+
 test "Space presses the pad button that was tabbed to, and stands still again after an arrow key" {
   tab = open_quiet_tab("/")
   tab_to(tab, "Step right")

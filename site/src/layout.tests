@@ -1,6 +1,6 @@
 import test_tabs { BoundingBox, BrowserTab, css, open_tab, role, wait }
-import ./editor_helpers { always_swept_out, but_standing_wins, reason_shown, spot, verdict }
-import ./page_helpers { is_at, open_touch_tab, play_moves }
+import ./editor_helpers { but_standing_wins, reason_shown, spot, verdict }
+import ./page_helpers { current_count, open_touch_tab, play_moves }
 import ./party { Turnout }
 import ./tour { City }
 
@@ -28,6 +28,13 @@ test "a count with four hats keeps them off the board on a small phone" {
   tab = open_tab("/?city=san_francisco")
   tab.resize(320, 640)
   expect is_inside(tab.bounding_box(css(".current .hat-10")), tab.bounding_box(css(".current")))
+}
+
+test "the largest crowd fits a phone, and can be played by touch" {
+  tab = open_touch_tab("/?city=san_francisco", 360, 740, is_animated: true)
+  expect not tab.overflows_horizontally(css("html"))
+  tab.tap(css(".target[data-move=right]"))
+  expect current_count(tab) == 9
 }
 
 // From the smallest phone to a wide screen, with both sides of each width where the layout changes.
@@ -256,24 +263,6 @@ test "so do the words for a crowd that standing still wins, and for a friend who
   expect not tab.overflows_horizontally(css(".editor p"))
   expect all_fit(tab, ".verdict span", tab.bounding_box(css(".verdict")))
   expect not tab.bounding_box(css(".remark")).overlaps(tab.bounding_box(css(".brushes")))
-}
-
-test "a crowd can be made and copied by taps, on a phone held either way" {
-  (width, height) = each((390, 664), (667, 375))
-  tab = open_touch_tab("/", width, height)
-  for label in ["Cities", "Make a crowd", "Copy link"] { tab.tap(label) }
-  expect verdict(tab) == "23,622 ways to win." and tab.is_visible("Link copied.")
-  expect (tab.copied() else "").ends_with("?own=7x5-eeeeeee-eeeeeee-PeeeeeF-eeeeeee-eeeeeee")
-  for target in [Text("Hat 10"), "Facing right", spot(6, 3)] { tab.tap(target) }
-  expect verdict(tab) == always_swept_out
-    and tab.is_disabled("Play")
-    and tab.is_disabled("Copy link")
-  for target in [Text("Facing left"), spot(6, 3), spot(6, 3)] { tab.tap(target) }
-  expect verdict(tab) == "7,560 ways to win."
-  tab.tap("Undo")
-  expect is_at(tab, "Hat 10 facing right", 6, 3)
-  tab.tap("Undo")
-  expect verdict(tab) == "23,622 ways to win." and tab.is_disabled("Undo")
 }
 
 test "the Cities dialog shows Make a crowd without scrolling, on a laptop or an upright phone" {

@@ -113,6 +113,15 @@ pub fn is_at(tab: BrowserTab, who: Str, column: Int, row: Int) -> Bool {
   tab.count(css(".stage [aria-label='{who}, column {column}, row {row}']")) == 1
 }
 
+// Whether a shape's middle is on this stone. It suits Auckland, which has seven stones to a row.
+pub fn is_on_stone(tab: BrowserTab, selector: Str, column: Int, row: Int) -> Bool {
+  shape = tab.bounding_box(css(selector))
+  stone = tab.bounding_box(css(":nth-child({(row - 1) * 7 + column} of .stone)"))
+  x = shape.x + shape.width / 2.0
+  y = shape.y + shape.height / 2.0
+  stone.x < x < stone.x + stone.width and stone.y < y < stone.y + stone.height
+}
+
 // Whether the board has this crowd's stones and guests, each with their number or name, and nobody
 // else.
 pub fn shows_crowd(tab: BrowserTab, crowd: Crowd) -> Bool {

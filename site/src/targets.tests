@@ -3,12 +3,24 @@ import ./game { all_moves }
 import ./helpers { draft_of, played }
 import ./link
 import ./page_helpers {
-  Pointer, current_count, is_at, moves_made, open_touch_tab, press_at, press_moves,
+  Pointer, current_count, is_at, moves_made, open_quiet_tab, open_touch_tab, play_moves, press_at,
+  press_moves,
 }
 import ./plain
 import ./words
 
 with test_tabs
+
+test "each target's arrow points away from the player" {
+  tab = open_quiet_tab("/")
+  play_moves(tab, ">..")
+
+  // Unturned, an arrow points right.
+  turns = ["right", "down", "left", "up"].map(
+    move => tab.attribute(css(".target[data-move={move}] path"), "transform") else "none"
+  )
+  expect turns == ["rotate(0)", "rotate(90)", "rotate(180)", "rotate(270)"]
+}
 
 // Presses whatever is in the middle of a spot. Columns and rows count from 1.
 fn press_spot(tab: BrowserTab, pointer: Pointer, column: Int, row: Int) {
