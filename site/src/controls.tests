@@ -106,7 +106,7 @@ test "tools that are in sight keep still, whatever ending or message comes or go
   }
 }
 
-test "but if the tools are out of sight, the page scrolls to show an ending" {
+test "the page scrolls to show an ending if the tools are out of sight" {
   tab = open_touch_tab("/?city=san_francisco", 360, 640)
   expect tab.bounding_box(css(".tools")).y > 640.0
   play_moves(tab, "..........")

@@ -138,7 +138,7 @@ test "two tabs share the draft, and neither one's edit or Undo erases the other'
   for tab in [one, other] { expect tab.texts(css(".stage .hat-number")) == ["3", "4"] }
 }
 
-test "nor does a tab that slept through the other's edit" {
+test "a tab that slept through another's edit doesn't erase it" {
   tab = open_editor()
   dab(tab, ["Hat 4"], 2, 1)
   tab.store(:local, "draft", `"5x3-eee3de-PeeeF-10reeee"`, is_heard: false)
@@ -177,7 +177,7 @@ test "Undo reaches back past a thousand edits" {
 
 const buttons: List<Text> = ["Add a row", "Remove a row", "Add a column", "Remove a column"]
 
-// The ticket's rules, on the second version's cells. It's none for an edit that's refused.
+// README.md's rules for the editor, on the second version's cells. A refused edit gives none.
 fn plain_resize(cells: Cells, button: Str) -> Cells? {
   var after = copy cells
   (robin_x, _) = try plain.find(cells, :friend)

@@ -53,7 +53,7 @@ test "one Space too many doesn't skip an ending" {
   expect tab.is_visible("Happy New Year!") and tab.texts(css(".brief h2")) == ["Auckland"]
 }
 
-test "but an ending's button can be tabbed to, and the next game's Space stands still" {
+test "an ending's button can be tabbed to, and the next game's Space stands still" {
   tab = open_quiet_tab("/?city=new_york")
   play_moves(tab, "..")
   tab.press("tab")
@@ -64,7 +64,7 @@ test "but an ending's button can be tabbed to, and the next game's Space stands 
   expect current_count(tab) == 9
 }
 
-test "nor is an ending's button tabbed to because Tab was down when it came" {
+test "an ending's button isn't tabbed to just because Tab was down when it came" {
   tab = open_quiet_tab("/?city=new_york")
   press_moves(tab, "..")
   tab.key_down("tab")
@@ -108,7 +108,7 @@ test "a Space straight after a tap doesn't press the tapped button again" {
   expect current_count(tab) == 9 and tab.is_visible("Unmute")
 }
 
-test "nor does Space press any other button that's still down" {
+test "Space doesn't press a button that the pointer is holding down" {
   set_time_limit(120s)
   tab = open_touch_tab("/", is_animated: true)
   for label in ["Step right", "Stand still", "Undo", "Restart", "Hint", "Go back to 10", "Cities"] {

@@ -245,7 +245,7 @@ test "the editor's square, brushes and verdict are on the screen together, and k
   expect verdict(tab).starts_with("No way") and reason_shown(tab).ends_with("the bottom row.")
 }
 
-test "so do the words for a crowd that standing still wins, and for a friend who is too far in" {
+test "the editor has room to say that standing still wins, and that a friend is too far in" {
   set_time_limit(120s)
   (width, height) = each(editor_sizes)
   tab = open_touch_tab("/?editor", width, height)

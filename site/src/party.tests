@@ -55,7 +55,7 @@ test "a shared address opens the crowd that it always has" with test_tabs {
   expect shows_crowd(tab, crowd_of(shared_crowd(turnout)))
 }
 
-test "so does the address with the largest number" with test_tabs {
+test "the address with the largest number opens the crowd that it always has" with test_tabs {
   crowd = """
     .   8v  .   9>  .   .   7v
     P   .   4v  .   10< 9<  F
@@ -73,7 +73,7 @@ fn fingerprint(turnout: Turnout) -> Text {
   codec.hex(sha256.sha256(sketches.join("\n"))[..8])
 }
 
-test "a hundred other shared addresses of each turnout keep their crowds too" {
+test "a hundred shared addresses of each turnout keep their crowds" {
   set_time_limit(120s)
   (turnout, expected) = each(
     (Turnout.lively, "2a4f4319c8bde993"),

@@ -28,7 +28,7 @@ test "a friend may be one step in, and stays there in the editor" {
   expect shows_crowd(tab, crowd_of(". . . . . / . P . . F / . . . . ."))
 }
 
-test "it has a forecast and hints" {
+test "a private party has a forecast and hints" {
   tab = open_quiet_tab("/?own={auckland}")
   play_moves(tab, ">>v.")
   expect tab.count(css(".for-player circle")) == 1
@@ -69,7 +69,7 @@ test "a wrong spelling, or a crowd that can't be made or won, opens the tour wit
   expect tab.texts(css(".brief h2")) == ["Auckland"] and has_notice(tab)
 }
 
-test "so does a crowd that standing still wins" {
+test "the address of a crowd that standing still wins opens the tour with the notice" {
   tab = open_tab("/?own=5x3-eeeee-{each("PeeF5l", "10rPeFe", "ePeF10l")}-eeeee")
   expect tab.texts(css(".brief h2")) == ["Auckland"] and has_notice(tab)
 }

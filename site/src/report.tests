@@ -49,7 +49,7 @@ test "the ending isn't given away while the last surge is being shown" {
   expect status(tab) == "Hold your breath…" and tab.count(css(".result")) == 0
 }
 
-test "nor does the Hint button give a win away" {
+test "the Hint button doesn't give a win away during the last surge" {
   tab = open_quiet_tab("/")
   press_moves(tab, ">>v.......")
   expect status(tab) == "Hold your breath…" and tab.is_enabled("Hint")
@@ -100,7 +100,7 @@ test "one tap too many on Stand doesn't skip a win, and a tap that's meant goes 
   expect tab.texts(css(".brief h2")) == ["Sydney"]
 }
 
-test "nor does it skip a loss" {
+test "one tap too many on Stand doesn't skip a loss" {
   set_time_limit(120s)
   (width, height) = each(phones)
   tab = open_touch_tab("/?city=auckland", width, height)
@@ -109,7 +109,7 @@ test "nor does it skip a loss" {
   expect tab.texts(css(".result > *")) == endings[2].2 and tab.count(css(".past")) == 10
 }
 
-test "but Enter works as soon as an ending appears" {
+test "Enter works as soon as an ending appears" {
   tab = open_quiet_tab("/?city=auckland")
   press_moves(tab, "..........")
   expect becomes_true(1s, () => tab.is_visible("Try again"))
@@ -157,7 +157,7 @@ test "for a second, no press where the pad was changes an ending or its focus, a
   }
 }
 
-test "nor does the page scroll in that second, and bring a tool under a finger that's on the square" {
+test "the page doesn't scroll in an ending's first second, and bring a tool under a finger" {
   tab = open_touch_tab("/?city=san_francisco", 360, 640)
   square = tab.bounding_box(css(".board"))
   press_moves(tab, ">.>.v>v>>^")

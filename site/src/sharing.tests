@@ -72,7 +72,7 @@ test "a draft that standing still wins is judged and kept, but can't be played o
   expect tab.is_disabled("Play") and tab.is_disabled("Copy link")
 }
 
-test "nor can one that has just been drawn" {
+test "a newly drawn crowd that standing still wins can't be played or shared" {
   tab = open_editor()
   dab(tab, ["You"], 1, 2)
   dab(tab, ["Robin"], 6, 2)
@@ -133,7 +133,7 @@ test "a crowd that shoves Robin toward you is judged, shared, saved and played" 
   expect tab.is_visible("Happy New Year!") and is_at(tab, "You", 3, 3) and is_at(tab, "Robin", 4, 3)
 }
 
-test "its verdict and link follow a column that comes or goes just left of Robin's" {
+test "a draft's verdict and link follow a column that comes or goes just left of Robin's" {
   tab = open_editor_with_a_five_behind_robin()
   dab(tab, ["Hat 4", "Facing down"], 5, 1)
   dab(tab, ["Hat 7", "Facing up"], 6, 5)

@@ -1,7 +1,7 @@
 import random
 import ./helpers { crowd_of, moves_of, played }
 
-test "it gives the moves that are left" {
+test "the solver gives the moves that are left" {
   expect solve(played("P . . . F", "......")) == moves_of(".>>>")
   expect solve(played("P . . . F", "........")) is none
 }
@@ -11,7 +11,7 @@ fn can_win(game: Game) -> Bool {
     or all_moves.any(move => game.after(move) is some(next) and can_win(next))
 }
 
-test "with four counts left, it agrees with trying every move" (seed: u32) {
+test "with four counts left, the solver agrees with trying every move" (seed: u32) {
   var rng = random.new(seed)
   var game = Game(crowd_of(". 4v . . . . / 3> P . 7v . . / . . 8< . F 4< / . . 3^ . . ."))
   while game.count() > 4 and game.ending() is none {

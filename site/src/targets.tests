@@ -83,7 +83,7 @@ test "at any moment of a surge or after it, a spot makes just the move that lead
   }
 }
 
-test "so two quick presses on one spot step there and then stand still" {
+test "two quick presses on one spot step there and then stand still" {
   tab = open_touch_tab("/?city=auckland", is_animated: true)
   tab.point_at(css(".board"), 100.0, 100.0)
   tab.double_click(css(".board"))
