@@ -6,9 +6,11 @@ import { until, withChromium } from "./chromium.mjs"
 const win = ">>v......."
 const loss = ".........."
 
-// In semitones above middle C. The tune has each note again an octave lower.
+// In semitones above middle C. A tune has each note again an octave lower.
 const auldLangSyne = [0, 5, 4, 5, 9, 7, 5, 7, 9, 5, 5, 9, 12, 14]
-const tune = auldLangSyne.flatMap(pitch => [pitch, pitch - 12])
+const withOctaves = pitches => pitches.flatMap(pitch => [pitch, pitch - 12])
+const tune = withOctaves(auldLangSyne)
+const sigh = withOctaves([0, -1, -2])
 
 function listen() {
   const start = AudioScheduledSourceNode.prototype.start
@@ -29,9 +31,9 @@ const mute = tab =>
   })
 
 await withChromium(async open => {
-  const tabs = await Promise.all([open("/"), open("/"), open("/"), open("/")])
+  const tabs = await Promise.all([open("/"), open("/"), open("/"), open("/"), open("/")])
   for (const tab of tabs) await tab.run(listen)
-  const [mutedWinner, mutedLoser, interrupted, loud] = tabs
+  const [mutedWinner, mutedLoser, loudLoser, interrupted, loud] = tabs
 
   for (const [tab, moves] of [[mutedWinner, win], [mutedLoser, loss]]) {
     await mute(tab)
@@ -40,6 +42,7 @@ await withChromium(async open => {
   }
 
   await mutedWinner.waitFor(".result.won")
+  await loudLoser.play(loss)
   await interrupted.play(win)
   await until(async () => (await notesOf(interrupted)).length > 10)
   const beforeMute = await mute(interrupted)
@@ -53,6 +56,7 @@ await withChromium(async open => {
 
   await until(async () => (await notesOf(loud)).length >= 10 + tune.length)
   assert.deepEqual((await notesOf(loud)).slice(10), tune)
+  assert.deepEqual((await notesOf(loudLoser)).slice(10), sigh, "a loss ends with three falling notes")
 
   assert.deepEqual(await notesOf(mutedWinner), [], "a muted win is silent")
   assert.deepEqual(await notesOf(mutedLoser), [], "a muted loss is silent")

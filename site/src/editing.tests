@@ -89,6 +89,20 @@ test "Edit this crowd takes its start as one edit, and each refusal has its reas
   expect current_count(tab) == 10
 }
 
+test "an edit that breaks two rules is refused for the size or the side, and changes nothing" {
+  tab = open_quiet_tab("/?own=5x3-Peeee-eeeee-eeeeF")
+  tab.click("Edit this crowd")
+  expect verdict(tab) == "55,530 ways to win."
+  tab.click("Remove a row")
+  expect reason_shown(tab) == "The square needs at least 3 rows."
+  tab.click("Remove a column")
+  expect reason_shown(tab) == "The square needs at least 5 columns."
+  dab(tab, ["You"], 5, 3)
+  expect reason_shown(tab) == "You start in one of the first two columns."
+  expect shows_crowd(tab, crowd_of("P . . . . / . . . . . / . . . . F"))
+  expect tab.stored(:local, "draft") == `"5x3-Peeee-eeeee-eeeeF"`
+}
+
 test "either of Auckland's friends can move one step in, and the spot has to be free" {
   tab = open_quiet_tab("/")
   tab.click("Edit this crowd")

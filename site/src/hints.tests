@@ -1,6 +1,7 @@
 import test_tabs { css, open_tab, wait }
 import ./helpers { crowd_of, moves_of }
-import ./page_helpers { open_quiet_tab, play_moves, status, win_by_hints }
+import ./page_helpers { is_at, moves_made, open_quiet_tab, play_moves, status, win_by_hints }
+import ./words
 
 test "a hint goes back no further than it has to" {
   puzzle = Puzzle.checked(crowd_of("P . . . F"), moves_of(">>>.......")) else panic("no puzzle")
@@ -76,4 +77,24 @@ test "a hint outlasts a key that has nothing to undo or redo" with test_tabs {
   tab.press("h")
   tab.press(each("z", "y", "r"))
   expect status(tab) == "Step right. That leads to Robin."
+}
+
+test "if both friends go on one count, the ending names you, and a hint goes back to that count"
+    with test_tabs {
+  tab = open_quiet_tab("/?own=5x3-eeeee-Pee8de-e8re7dF")
+  expect tab.texts(css(".place")) == ["15,959 ways to win."]
+  play_moves(tab, ">>v")
+  expect tab.count(css(".name")) == 0
+  expect tab.texts(css(".result > *"))
+    == ["Swept away!", "The crowd carried you out of the square.", "Try again"]
+  tab.click("Hint")
+  expect status(tab) == "There’s no way to Robin from here. Rewind to 8"
+}
+
+test "the hints stand still for as long as they can, and go along a row before a column"
+    with test_tabs {
+  tab = open_quiet_tab("/?own=5x3-Peeee-eeeee-eeeeF")
+  win_by_hints(tab)
+  expect moves_made(tab) == moves_of(".....>>>>v").map(words.move_name)
+  expect tab.is_visible("Happy New Year!") and is_at(tab, "You", 5, 2)
 }

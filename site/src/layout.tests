@@ -1,5 +1,6 @@
 import test_tabs { BoundingBox, BrowserTab, css, open_tab, role, wait }
 import ./editor_helpers { but_standing_wins, reason_shown, spot, verdict }
+import ./grid { Direction }
 import ./page_helpers { current_count, open_touch_tab, play_moves }
 import ./party { Turnout }
 import ./tour { City }
@@ -35,6 +36,36 @@ test "the largest crowd fits a phone, and can be played by touch" {
   expect not tab.overflows_horizontally(css("html"))
   tab.tap(css(".target[data-move=right]"))
   expect current_count(tab) == 9
+}
+
+// Which side of the square a part is wholly on, if any.
+fn side_of_square(tab: BrowserTab, selector: Str) -> Direction? {
+  (part, square) = (tab.bounding_box(css(selector)), tab.bounding_box(css(".board")))
+  if part.y + part.height <= square.y { return :up }
+  if part.y >= square.y + square.height { return :down }
+  if part.x + part.width <= square.x { return :left }
+  if part.x >= square.x + square.width { return :right }
+  none
+}
+
+test "the window's size decides which sides of the square the pad and the countdown are on" {
+  (sizes, pad, countdown): (List<(Int, Int)>, Direction, Direction) = each(
+    ([(900, 700), (1000, 499), (999, 500)], :left, :right),
+    ([(899, 700), (899, 500), (480, 490)], :down, :up),
+    ([(999, 499), (490, 480)], :right, :down),
+  )
+  tab = open_tab("/?city=auckland")
+  for (width, height) in sizes {
+    tab.resize(width, height)
+    expect side_of_square(tab, ".pad") == pad and side_of_square(tab, ".countdown") == countdown
+  }
+}
+
+test "sideways, the tools shrink in a window under 330 pixels high" {
+  (height, undo_height) = each((330, 40.0), (329, 30.0))
+  tab = open_tab("/?city=auckland")
+  tab.resize(800, height)
+  expect tab.bounding_box("Undo").height == undo_height
 }
 
 // From the smallest phone to a wide screen, with both sides of each width where the layout changes.

@@ -1,7 +1,7 @@
 import test_tabs { BoundingBox, BrowserTab, becomes_true, css, wait }
 import ./page_helpers {
-  Pointer, current_count, open_quiet_tab, open_touch_tab, play_moves, press_at, press_moves, status,
-  tally,
+  Pointer, current_count, open_quiet_tab, open_touch_tab, play_moves, press_at, press_moves,
+  solved_cities, status, tab_to, tally,
 }
 
 with test_tabs
@@ -115,6 +115,16 @@ test "Enter works as soon as an ending appears" {
   expect becomes_true(1s, () => tab.is_visible("Try again"))
   tab.press("enter")
   expect current_count(tab) == 10
+}
+
+test "Enter presses an ending's button even straight after it pressed Stand" {
+  tab = open_quiet_tab("/?city=auckland")
+  play_moves(tab, ">>v")
+  tab_to(tab, "Stand still")
+  for _ in 0..7 { tab.press("enter") }
+  expect becomes_true(1s, () => tab.is_visible("Happy New Year!"))
+  tab.press("enter")
+  expect tab.texts(css(".brief h2")) == ["Sydney"] and solved_cities(tab) == ["Auckland"]
 }
 
 // A game for each button that an ending can have.

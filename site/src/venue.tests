@@ -1,8 +1,9 @@
 import test_tabs { css, open_tab, wait }
 import ./page_helpers {
-  go_on, has_notice, is_at, open_quiet_tab, play_moves, press_moves, status, tally, win_by_hints,
-  win_city,
+  current_count, go_on, has_notice, is_at, open_quiet_tab, play_moves, press_moves, shows_crowd,
+  status, tally, win_by_hints, win_city,
 }
+import ./skyline
 
 with test_tabs
 
@@ -35,6 +36,20 @@ test "changing city in the middle of a surge starts afresh, and so does going Ba
   expect is_at(tab, "You", 1, 4) and status(tab) == "Your move. On 10, the twos and fives surge."
   tab.back()
   expect is_at(tab, "You", 1, 2) and tab.is_disabled("Redo")
+}
+
+test "a game goes on between two addresses of its city, but not through another city" {
+  tab = open_quiet_tab("/")
+  play_moves(tab, ">>")
+  tab.click("Cities")
+  tab.click("Auckland")
+  expect tab.address() == "/?city=auckland" and current_count(tab) == 8
+  tab.back()
+  expect tab.address() == "/" and current_count(tab) == 8
+  tab.click("Cities")
+  tab.click("Sydney")
+  tab.back()
+  expect shows_crowd(tab, tour.puzzle_in(:auckland).crowd) and current_count(tab) == 10
 }
 
 test "a mistyped address and damaged progress lead to the start of the tour" {
@@ -140,4 +155,15 @@ test "the notice goes when a crowd is opened, and Back to the broken address say
   play_moves(tab, ".")
   tab.back()
   expect has_notice(tab)
+}
+
+test "an after-party borrows a landmark by its number, and a crowd of your own has New York's" {
+  (query, city) = each(
+    ("party=lively&crowd=14", City.tokyo),
+    ("party=lively&crowd=12", City.auckland),
+    ("editor", City.new_york),
+    ("own=5x3-Peeee-eeeee-eeeeF", City.new_york),
+  )
+  tab = open_tab("/?{query}")
+  expect tab.attribute(css(".landmark"), "d") == Text(skyline.landmark(city))
 }
