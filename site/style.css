@@ -1,5 +1,32 @@
 @import "stet/look";
 
+/* Tailwind is here only to name the layouts, so it brings no classes, and its theme is emptied. */
+@import "tailwindcss/theme";
+@theme { --*: initial }
+
+/* The page has three columns, unless it's in one of these layouts. A style sheet writes
+   `@variant sideways { … }`, and the build turns that into plain media queries. A window can be in
+   several at once, so a sheet goes from compact to sideways to short-sideways, and the last wins. */
+
+/* Too narrow for three columns, as an upright phone is, so it has one. */
+@custom-variant narrow (@media (width < 900px));
+
+/* A phone held sideways, with the square on the left and its controls on the right. */
+@custom-variant sideways (@media (width < 1000px) and (height < 500px) and (orientation: landscape));
+
+/* A phone held either way, for what those two layouts share. */
+@custom-variant compact {
+  @variant narrow { @slot; }
+  @variant sideways { @slot; }
+}
+
+/* A sideways phone that has little height left under its bars, so the gaps and buttons shrink. */
+@custom-variant short-sideways {
+  @variant sideways {
+    @media (height < 330px) { @slot; }
+  }
+}
+
 @palette { color: #ffc93c; gray: cool }
 
 :root {

@@ -66,7 +66,7 @@ main {
 }
 .key-note { grid-area: keys; margin: 0; color: var(--dim); font-size: 0.8rem; text-align: center }
 
-@media (width < 900px), (width < 1000px) and (height < 500px) and (orientation: landscape) {
+@variant compact {
   .night { --sky: 140px; min-height: 100dvh }
   .editing { --sky: 116px }
   main {
@@ -93,7 +93,7 @@ main {
 }
 
 /* On a phone held sideways, the sky and main's first two rows fill the screen. */
-@media (width < 1000px) and (height < 500px) and (orientation: landscape) {
+@variant sideways {
   .night { --sky: 56px }
   header { padding-top: 8px }
   h1 { font-size: 1.1rem; line-height: 22px }
@@ -126,6 +126,6 @@ main {
   .desk { grid-template: "news" max-content "pad" minmax(6.125rem, 1fr) "tools" / minmax(0, 1fr); gap: 4px }
 }
 
-@media (width < 1000px) and (height < 330px) and (orientation: landscape) {
+@variant short-sideways {
   main { --gap: 2px }
 }

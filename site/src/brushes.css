@@ -32,7 +32,7 @@ small { padding-bottom: 3px; color: inherit; font-size: 0.7rem }
   button:hover { background: var(--edge) }
 }
 
-@media (width < 900px), (width < 1000px) and (height < 500px) and (orientation: landscape) {
+@variant compact {
   .brushes { grid-template: "kinds facings" minmax(46px, 1fr) "hats hats" minmax(38px, 0.8fr) / 7fr 5fr; align-self: stretch; gap: 3px 8px }
   .brushes > div { gap: 2px }
   .kinds { grid-area: kinds }

@@ -34,17 +34,17 @@ button { touch-action: manipulation }
   .pad button:hover { background: var(--edge) }
 }
 
-@media (width < 900px) {
+@variant narrow {
   .tools { grid-template-columns: repeat(auto-fit, minmax(max(2.9rem, 40%), 1fr)) }
 }
 
-@media (width < 1000px) and (height < 500px) and (orientation: landscape) {
+@variant sideways {
   .pad { grid-template-rows: repeat(3, minmax(0, 1fr)); gap: 4px; align-self: center; height: 100%; max-height: 158px; contain: size }
   .pad button { font-size: 1rem; line-height: 1 }
   .tools { grid-template-columns: repeat(4, 1fr) }
   .tools button { gap: 2px; height: 2.5rem; min-height: 0; font-size: 0.8rem; line-height: 1 }
 }
 
-@media (width < 1000px) and (height < 330px) and (orientation: landscape) {
+@variant short-sideways {
   .tools button { height: 1.875rem }
 }

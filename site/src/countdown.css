@@ -41,7 +41,7 @@ b { width: 1.7rem; font-size: 1.25rem; text-align: center }
   button:hover { background: var(--edge) }
 }
 
-@media (width < 900px), (width < 1000px) and (height < 500px) and (orientation: landscape) {
+@variant compact {
   .countdown { display: block }
   h2, small { display: none }
   ol { grid-template-columns: repeat(10, minmax(0, 1fr)); gap: 2px }

@@ -46,7 +46,7 @@ p { margin: 0 }
 }
 
 /* On a phone, the square takes whatever room the controls leave, so they keep still as it changes. */
-@media (width < 900px), (width < 1000px) and (height < 500px) and (orientation: landscape) {
+@variant compact {
   .editor {
     grid-template: "verdict" minmax(2.75rem, auto) "stage" minmax(160px, 1fr) "remark" minmax(1.25rem, auto) "brushes" "sizes" "actions" / minmax(0, 1fr);
     gap: 6px 10px;
@@ -65,7 +65,7 @@ p { margin: 0 }
   .size { flex: auto; grid-template-columns: 36px 1fr 36px; font-size: 0.85rem }
 }
 
-@media (width < 1000px) and (height < 500px) and (orientation: landscape) {
+@variant sideways {
   .editor {
     grid-template:
       "stage verdict" minmax(2.375rem, 1fr)

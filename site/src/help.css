@@ -14,6 +14,6 @@ figcaption b { color: var(--gold) }
 }
 .keys :global(div) { gap: 8px; border: 0 }
 
-@media (width < 900px) {
+@variant narrow {
   .examples { grid-template-columns: 1fr 1fr }
 }

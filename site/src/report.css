@@ -15,20 +15,20 @@
 .won .headline { color: var(--gold) }
 .new button { opacity: 0.6; pointer-events: none }
 
-@media (width < 900px), (width < 1000px) and (height < 500px) and (orientation: landscape) {
+@variant compact {
   .news, .news-room { min-height: 3.4rem; padding: 4px 12px }
   .result, .result-room { gap: 8px; padding: 8px 12px }
   .headline { font-size: 1.3rem }
 }
 
-@media (width < 1000px) and (height < 500px) and (orientation: landscape) {
+@variant sideways {
   .news, .news-room { min-height: 3.6rem; padding: 2px 10px; font-size: 0.8rem; line-height: 1.3 }
   .result, .result-room { gap: 4px; align-content: space-evenly; padding: 4px 10px }
   .headline { font-size: 1.2rem }
   :is(.result, .result-room) p { font-size: 0.8rem; line-height: 1.3 }
 }
 
-@media (width < 1000px) and (height < 330px) and (orientation: landscape) {
+@variant short-sideways {
   .news, .news-room { min-height: 2.9rem; padding-block: 0; line-height: 1.2 }
   .result, .result-room { gap: 2px; padding-block: 2px }
   .primary, .button { min-height: 2rem; padding-block: 0 }

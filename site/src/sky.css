@@ -39,7 +39,7 @@
 @keyframes fall { to { transform: translate(40px, 105vh) rotate3d(1, 2, 1, 900deg) } }
 
 /* The sky is only a strip here, so the dial takes all of its height. */
-@media (width < 1000px) and (height < 500px) and (orientation: landscape) {
+@variant sideways {
   .tower { scale: 1.35 }
 }
 
