@@ -33,10 +33,13 @@
   --radius: 12px;
   --font-size: 0.9375rem;
   --font-heading: "Iowan Old Style", "Palatino Linotype", Palatino, Georgia, serif;
+  --page-width: min(100%, 1480px);
   /* The game and the editor share these. The last has to hold a count with four hats. */
   --wide-columns: clamp(250px, 15.625rem, 28vw) minmax(0, 1fr) clamp(174.8px + 1.7rem, 19.5vw, 250px);
   --night: #12132f;
   --panel: #1d1f47;
+  --raised: #2a2d61;
+  --chosen: #3a3356;
   --edge: #3a3d78;
   --cream: #fff6e0;
   --dim: #b0b2dc;
@@ -46,6 +49,30 @@
 }
 
 body { margin: 0; background: var(--night); color: var(--cream) }
+
+/* The frame of the game and of the editor. app.css and editor.css each lay out their own areas. */
+main { display: grid; gap: 12px 24px; width: var(--page-width); margin: 0 auto; padding: 16px 24px }
+.stage { grid-area: stage; contain: size }
+.key-note { grid-area: keys; margin: 0; color: var(--dim); font-size: 0.8rem; text-align: center }
+
+@variant compact {
+  main { max-width: 640px }
+  .key-note { display: none }
+}
+
+@variant sideways {
+  main { max-width: none }
+}
+
+/* A hat by itself, as in the countdown and on the brushes. people.stet draws those that are worn. */
+:where(span).hat {
+  background: var(--hat);
+  color: var(--night);
+  font-weight: 800;
+  line-height: 24px;
+  text-align: center;
+  clip-path: polygon(8% 0, 92% 0, 85% 85%, 100% 85%, 100% 100%, 0 100%, 0 85%, 15% 85%);
+}
 
 /* A hat has the same color wherever it's shown. */
 .hat-1 { --hat: #cfd6e4 }

@@ -13,7 +13,7 @@ header {
   display: flex;
   align-items: start;
   justify-content: space-between;
-  width: min(100%, 1480px);
+  width: var(--page-width);
   margin: 0 auto;
   padding: 18px 24px;
 }
@@ -37,15 +37,10 @@ nav button { color: var(--cream) }
 }
 
 main {
-  display: grid;
   grid-template:
     "brief stage counts" auto
     "desk stage counts" 1fr
     "desk stage actions" auto / var(--wide-columns);
-  gap: 12px 24px;
-  width: min(100%, 1480px);
-  margin: 0 auto;
-  padding: 16px 24px;
 }
 
 .brief { grid-area: brief; display: grid; gap: 6px; align-content: start }
@@ -55,7 +50,6 @@ main {
 .ways { color: var(--gold); font-size: 0.9rem; letter-spacing: 0; text-transform: none }
 .advice { color: var(--dim); line-height: 1.4 }
 .goal b { color: var(--rose) }
-.stage { grid-area: stage; contain: size }
 /* In each layout, the pad's place keeps the pad's least size while an ending is there. */
 .desk {
   grid-area: desk;
@@ -64,7 +58,6 @@ main {
   gap: 12px;
   align-content: start;
 }
-.key-note { grid-area: keys; margin: 0; color: var(--dim); font-size: 0.8rem; text-align: center }
 
 @variant compact {
   .night { --sky: 140px; min-height: 100dvh }
@@ -72,7 +65,6 @@ main {
   main {
     grid-template: "brief" "counts" "stage" "desk" "actions" 1fr / minmax(0, 1fr);
     gap: 10px;
-    max-width: 640px;
     padding: 8px 8px 24px;
   }
   header { padding: 4px 4px 0 12px }
@@ -81,7 +73,7 @@ main {
   .detour { font-size: 0.8rem }
   nav { gap: 0 }
   nav button { width: 36px; padding: 0 }
-  nav span, .key-note { display: none }
+  nav span { display: none }
   .brief { grid-template-columns: auto 1fr; align-items: baseline; gap: 4px 10px; padding: 0 4px }
   .brief h2 { order: -1; font-size: 1.4rem }
   .place { font-size: 0.65rem }
@@ -109,12 +101,11 @@ main {
     --gap: 6px;
     grid-template:
       "stage title" 2rem
-      "stage desk" minmax(calc(100svh - 56px - 2rem - 3 * var(--gap)), auto)
+      "stage desk" minmax(calc(100svh - var(--sky) - 2rem - 3 * var(--gap)), auto)
       "counts counts" auto
       "advice advice" auto
       "actions actions" 1fr / minmax(0, 1fr) clamp(min(15.625rem, 55vw), 40vw, 21.25rem);
     gap: var(--gap) 10px;
-    max-width: none;
     padding: var(--gap) 8px 16px;
   }
   .brief { display: contents }

@@ -15,18 +15,10 @@ button {
   font-size: 1.1rem;
   touch-action: manipulation;
 }
-button[aria-pressed="true"] { border-color: var(--gold); background: #3a3356; color: var(--gold) }
+button[aria-pressed="true"] { border-color: var(--gold); background: var(--chosen); color: var(--gold) }
 small { padding-bottom: 3px; color: inherit; font-size: 0.7rem }
 .sample { display: grid; place-items: center; width: 42px; height: 42px; margin-top: 3px; font-size: 1.5rem }
-.hat {
-  width: min(30px, 90%);
-  background: var(--hat);
-  color: var(--night);
-  font-size: 0.95rem;
-  font-weight: 800;
-  line-height: 24px;
-  clip-path: polygon(8% 0, 92% 0, 85% 85%, 100% 85%, 100% 100%, 0 100%, 0 85%, 15% 85%);
-}
+.hat { width: min(30px, 90%); font-size: 0.95rem }
 
 @media (hover: hover) {
   button:hover { background: var(--edge) }

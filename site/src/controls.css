@@ -14,7 +14,7 @@ button { touch-action: manipulation }
   min-height: 0;
   padding: 0;
   border: 1px solid var(--edge);
-  background: #2a2d61;
+  background: var(--raised);
   color: var(--cream);
   font-size: min(1.2rem, 22px);
 }

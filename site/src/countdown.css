@@ -22,20 +22,12 @@ button {
   background: var(--panel);
 }
 b { width: 1.7rem; font-size: 1.25rem; text-align: center }
-.current { border-color: var(--gold); background: #3a3356; color: var(--gold) }
+.current { border-color: var(--gold); background: var(--chosen); color: var(--gold) }
 .peeked { background: var(--edge) }
 .past { background: none; color: var(--dim) }
 
 .hats { display: flex; gap: 3px }
-.hat {
-  width: 32px;
-  background: var(--hat);
-  color: var(--night);
-  font-weight: 800;
-  line-height: 24px;
-  text-align: center;
-  clip-path: polygon(8% 0, 92% 0, 85% 85%, 100% 85%, 100% 100%, 0 100%, 0 85%, 15% 85%);
-}
+.hat { width: 32px }
 
 @media (hover: hover) {
   button:hover { background: var(--edge) }

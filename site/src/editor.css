@@ -1,5 +1,5 @@
+/* style.css has the frame, and app.css sets --sky, the height of what's above it. */
 .editor {
-  display: grid;
   grid-template:
     "title stage brushes" auto
     "verdict stage brushes" auto
@@ -7,15 +7,11 @@
     "sizes stage keys" auto
     "remark stage keys" 1fr / var(--wide-columns);
   align-items: start;
-  gap: 12px 24px;
-  width: min(100%, 1480px);
-  margin: 0 auto;
-  padding: 16px 24px;
 }
 
 h2 { grid-area: title; margin: 0; font: 700 2.1rem/1 var(--font-heading); outline: none }
 p { margin: 0 }
-.stage { grid-area: stage; align-self: stretch; contain: size }
+.stage { align-self: stretch }
 
 .verdict {
   grid-area: verdict;
@@ -35,10 +31,9 @@ p { margin: 0 }
 
 .sizes { grid-area: sizes; display: grid; gap: 6px }
 .size { display: grid; grid-template-columns: 58px 1fr 58px; align-items: center; text-align: center; white-space: nowrap }
-.share, .size button { border: 1px solid var(--edge); background: #2a2d61; color: var(--cream) }
+.share, .size button { border: 1px solid var(--edge); background: var(--raised); color: var(--cream) }
 
 .remark { grid-area: remark; color: var(--dim); line-height: 1.3; text-align: center }
-.key-note { grid-area: keys; color: var(--dim); font-size: 0.8rem; text-align: center }
 .refused { color: var(--rose); font-weight: 600 }
 
 @media (hover: hover) {
@@ -50,12 +45,10 @@ p { margin: 0 }
   .editor {
     grid-template: "verdict" minmax(2.75rem, auto) "stage" minmax(160px, 1fr) "remark" minmax(1.25rem, auto) "brushes" "sizes" "actions" / minmax(0, 1fr);
     gap: 6px 10px;
-    max-width: 640px;
-    min-height: max(100svh - 116px, 430px);
+    min-height: max(100svh - var(--sky), 430px);
     padding: 6px 8px;
   }
   h2 { position: absolute; grid-area: auto; width: 1px; height: 1px; overflow: hidden; clip-path: inset(50%) }
-  .key-note { display: none }
   .verdict { align-self: stretch; min-height: 0; padding: 0 10px; font-size: 0.9rem; line-height: 1.2; text-align: center }
   .playable { font-size: 1.05rem }
   .remark { align-self: center; font-size: 0.8rem }
@@ -74,7 +67,6 @@ p { margin: 0 }
       "stage sizes" auto
       "stage actions" auto / minmax(0, 1fr) clamp(min(18.75rem, 65vw), 48vw, 25rem);
     row-gap: 5px;
-    max-width: none;
-    min-height: max(100svh - 56px, 256px);
+    min-height: max(100svh - var(--sky), 256px);
   }
 }
