@@ -1,33 +1,30 @@
 // The editor's layout.
 import icons { Icon }
+import ./appraisal { Appraisal }
 import ./board { Board }
 import ./brushes { Brushes }
 import ./crowd { Crowd }
 import ./editing
 import ./game { first_count }
-import ./puzzle
 import ./scene { Figure, Scene }
 import ./sharing { CopyLink }
 import ./spots { Spots }
 import ./venue
-import ./verdict
 import ./words
 
 pub view Editor() {
   live crowd = editing.draft.crowd()
-  live found = verdict.verdict_on(@crowd)
-  live needs_no_step = puzzle.is_won_by_standing_still(@crowd)
-  live can_be_played = @found is :ways(_) and not @needs_no_step
+  live found = Appraisal.of(@crowd)
 
   <main class="editor">
     <h2 tabindex="-1" autofocus>"Your crowd"</h2>
-    <p class="verdict" class.playable={@can_be_played} role="status">
-      {words.finding(@found)}
-      if @needs_no_step {
-        <span>" But standing still wins, so it can’t be played."</span>
+    <p class="verdict" class.playable={@found.can_be_played()} role="status">
+      {words.finding(@found.verdict)}
+      if @found.is_won_by_standing_still {
+        <span>" {words.standing_still_wins}"</span>
       }
     </p>
-    <Actions can_be_played={@can_be_played}/>
+    <Actions can_be_played={@found.can_be_played()}/>
     <Sizes/>
     <div class="stage">
       <Board plaza={@crowd.plaza} scene={start_of(@crowd)}><Spots/></Board>

@@ -1,4 +1,5 @@
 // A draft that can be won, but not by standing still, which is the only kind that an address opens.
+import ./appraisal { Appraisal }
 import ./crowd { Crowd, Role }
 import ./draft { Draft }
 import ./game { Game, Move, replayed }
@@ -6,7 +7,6 @@ import ./grid { Spot }
 import ./puzzle { Puzzle, standing_still }
 import ./solver
 import ./surge { Beat }
-import ./verdict
 import ./winnable { can_be_won, ways_to_win }
 
 pub type PrivateParty {
@@ -19,7 +19,9 @@ pub type PrivateParty {
 pub fn PrivateParty.of(take draft: Draft) -> PrivateParty? {
   claim if result is some(party) { party.draft == draft }
 
-  // So whenever the editor offers a link, it opens.
+  // The editor goes by the same appraisal, so whenever it offers a link, that opens.
+  claim (result is not none) == Appraisal.of((old draft).crowd()).can_be_played()
+
   spec start = Game((old draft).crowd())
   claim (result is not none) == (can_be_won(start) and not start.is_won_by(standing_still))
 
@@ -27,8 +29,8 @@ pub fn PrivateParty.of(take draft: Draft) -> PrivateParty? {
   claim if starts_at_the_edges(draft) { (result is not none) == can_be_won(start) }
 
   crowd = draft.crowd()
-  :ways(ways) = verdict.verdict_on(crowd) else return none
   proof passes_the_check(draft, crowd)
+  ways = try Appraisal.of(crowd).playable_ways()
   solution = try solver.solve(Game(crowd))
   PrivateParty { draft, puzzle: try Puzzle.checked(crowd, solution), ways }
 }

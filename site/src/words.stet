@@ -55,6 +55,9 @@ pub fn finding(verdict: Verdict) -> Text {
   }
 }
 
+// This follows the finding.
+pub const standing_still_wins = "But standing still wins, so it can’t be played."
+
 pub table reason(refusal: Refusal) -> Str {
   :friend_covered   => "You and Robin can’t be covered."
   :friend_erased    => "You and Robin can’t be erased."
