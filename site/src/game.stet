@@ -1,5 +1,5 @@
 // One countdown, from ten to midnight.
-import ./crowd { Crowd }
+import ./crowd { Crowd, Guest }
 import ./grid { Direction }
 import ./surge
 
@@ -17,6 +17,11 @@ pub type Ending = together | apart(steps: Int) | player_swept_out | friend_swept
 
 pub type Game { pub readonly crowd: Crowd, pub readonly moves: List<Move> }
   claim @moves.size <= first_count
+
+// A game on a given square, without the moves that led to it. Those make no difference to what can
+// follow, so the solver and the verdict visit each position once. They build it in place, since a
+// method would copy the guests, and make the slowest verdicts a tenth slower.
+pub data Position { count: Int, guests: List<Guest> }
 
 pub fn Game.new(take crowd: Crowd) -> Game {
   claim result.crowd == crowd and result.count() == 10

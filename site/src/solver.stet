@@ -1,8 +1,8 @@
-// Finds a way to win. It only proposes: puzzle.stet replays a solution before trusting it.
-import ./crowd { Guest }
-import ./game { Game, Move, all_moves, replayed }
+// Finds a way to win. `solve` is proved to find one whenever there is one, and the hints rely on
+// that.
+import ./game { Game, Move, Position, all_moves, replayed }
 import ./grid { Plaza }
-import ./winnable { any_win_counts, can_be_won, history_is_irrelevant }
+import ./winnable { any_win_counts, can_be_won, history_changes_no_ending }
 
 // Moves that win from here, or none if there are none. It stands still wherever it can.
 pub fn solve(game: Game) -> List<Move>? {
@@ -20,13 +20,13 @@ pub fn solve_unless(game: Game, skips: fn(Game) -> Bool) -> List<Move>? {
   claim if result is some(moves) { game.is_won_by(moves) }
   claim if result is none and every other: Game { not skips(other) } { not can_be_won(game) }
 
-  var tried = Set<(Int, List<Guest>)>()
+  var tried = Set<Position>()
   won = try search(game, skips, edit tried)
   won.moves[game.moves.size..]
 }
 
 // There are ten million ways to play, but most of them lead to the same few hundred positions.
-fn search(game: Game, skips: fn(Game) -> Bool, edit tried: Set<(Int, List<Guest>)>) -> Game? {
+fn search(game: Game, skips: fn(Game) -> Bool, edit tried: Set<Position>) -> Game? {
   claim if result is some(won) {
     won.ending() == :together
       and game.moves.is_prefix_of(won.moves)
@@ -40,20 +40,20 @@ fn search(game: Game, skips: fn(Game) -> Bool, edit tried: Set<(Int, List<Guest>
     not can_be_won(game) and are_lost(tried, game.crowd.plaza, game.count())
   }
 
-  claim every position in tried { (old tried).has(position) or position.0 <= game.count() }
+  claim every position in tried { (old tried).has(position) or position.count <= game.count() }
 
   if game.ending() is some(ending) {
     return if ending == :together { game } else { none }
   }
 
   if skips(game) { return none }
-  position = (game.count(), copy game.crowd.guests)
+  position = Position { count: game.count(), guests: copy game.crowd.guests }
   if tried.has(position) { return none }
   tried.add(position)
 
   for at, move in all_moves {
     invariant every other in tried {
-      (old tried).has(other) or other == position or other.0 < game.count()
+      (old tried).has(other) or other == position or other.count < game.count()
     }
 
     invariant if is_thorough { are_lost(tried, game.crowd.plaza, game.count() - 1) }
@@ -72,18 +72,18 @@ fn search(game: Game, skips: fn(Game) -> Bool, edit tried: Set<(Int, List<Guest>
       can_be_won(other) == can_be_won(game)
     }
   } by {
-    history_is_irrelevant(game, other)
+    history_changes_no_ending(game, other)
   }
 
   none
 }
 
 // Whether no game can be won from any of these positions that has at most this count.
-spec fn are_lost(positions: Set<(Int, List<Guest>)>, plaza: Plaza, count: Int) -> Bool {
+spec fn are_lost(positions: Set<Position>, plaza: Plaza, count: Int) -> Bool {
   every game: Game {
     if game.crowd.plaza == plaza
         and game.count() <= count
-        and positions.has((game.count(), game.crowd.guests)) {
+        and positions.has(Position { count: game.count(), guests: game.crowd.guests }) {
       not can_be_won(game)
     }
   }

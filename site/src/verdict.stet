@@ -1,6 +1,6 @@
 // How hard a crowd is, from every way of playing it.
-import ./crowd { Crowd, Guest }
-import ./game { Ending, Game, Move, all_moves }
+import ./crowd { Crowd }
+import ./game { Ending, Game, Move, Position, all_moves }
 import ./grid { Plaza }
 import ./winnable { can_be_won, can_end, history_changes_no_ending, ways_after, ways_to_win }
 
@@ -11,7 +11,7 @@ pub fn verdict_on(crowd: Crowd) -> Verdict {
   claim is_true_of(result, Game(crowd))
   claim (result is :ways(_)) == can_be_won(Game(crowd))
 
-  var known = Map<(Int, List<Guest>), Verdict>()
+  var known = Map<Position, Verdict>()
   judge(Game(crowd), edit known)
 }
 
@@ -26,12 +26,12 @@ pub spec fn is_true_of(verdict: Verdict, game: Game) -> Bool {
 }
 
 // Each position is judged once, however many games lead to it.
-fn judge(game: Game, edit known: Map<(Int, List<Guest>), Verdict>) -> Verdict {
+fn judge(game: Game, edit known: Map<Position, Verdict>) -> Verdict {
   proved require are_true(known, game.crowd.plaza)
   claim is_true_of(result, game) and are_true(known, game.crowd.plaza)
 
   if game.ending() is some(ending) { return verdict_at(ending) }
-  position = (game.count(), copy game.crowd.guests)
+  position = Position { count: game.count(), guests: copy game.crowd.guests }
   if known.get(position) is some(verdict) { return verdict }
 
   var verdict = Verdict.swept_out
@@ -70,9 +70,11 @@ table either(one: Verdict, other: Verdict) -> Verdict {
 }
 
 // Whether each of these verdicts is true of every game that's in its position.
-spec fn are_true(known: Map<(Int, List<Guest>), Verdict>, plaza: Plaza) -> Bool {
+spec fn are_true(known: Map<Position, Verdict>, plaza: Plaza) -> Bool {
   every game: Game {
-    if game.crowd.plaza == plaza and known.get((game.count(), game.crowd.guests)) is some(verdict) {
+    if game.crowd.plaza == plaza
+        and known.get(Position { count: game.count(), guests: game.crowd.guests })
+          is some(verdict) {
       is_true_of(verdict, game)
     }
   }

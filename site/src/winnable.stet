@@ -38,25 +38,9 @@ pub spec fn ways_after(game: Game, move: Move) -> Int {
 }
 
 // It makes no difference which moves led to a position.
-pub proof fn history_is_irrelevant(one: Game, other: Game) {
-  require one.crowd == other.crowd and one.count() == other.count()
-  claim can_be_won(one) == can_be_won(other)
-  decreases one.count()
-
-  prove every move: Move {
-    if one.after(move) is some(next) and other.after(move) is some(other_next) {
-      can_be_won(next) == can_be_won(other_next)
-    }
-  } by {
-    if one.after(move) is some(next) and other.after(move) is some(other_next) {
-      history_is_irrelevant(next, other_next)
-    }
-  }
-}
-
 pub proof fn history_changes_no_ending(one: Game, other: Game) {
   require one.crowd == other.crowd and one.count() == other.count()
-  claim ways_to_win(one) == ways_to_win(other)
+  claim can_be_won(one) == can_be_won(other) and ways_to_win(one) == ways_to_win(other)
   claim every ending: Ending { can_end(one, ending) == can_end(other, ending) }
   decreases one.count()
 
