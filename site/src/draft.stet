@@ -3,9 +3,9 @@ import ./crowd { Crowd, Role }
 import ./grid { Plaza, Spot }
 
 const fewest_columns = 5
-const most_columns = 9
+pub const most_columns = 9
 const fewest_rows = 3
-const most_rows = 7
+pub const most_rows = 7
 
 // Who is on each spot of a row. Guests have no order here, so drafts that look alike are equal.
 pub type Row = List<Role?>

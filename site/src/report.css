@@ -1,5 +1,6 @@
 .news, .news-room, .result, .result-room { margin: 0; border-radius: var(--radius); background: var(--panel) }
 .news-room, .result-room { visibility: hidden }
+/* The words of report.stet's Room. */
 [data-words]::before { content: attr(data-words) }
 
 .news, .news-room { grid-area: news; align-content: center; min-height: 5.6rem; padding: 2px 14px; line-height: 1.4 }
@@ -7,7 +8,7 @@
 
 .result, .result-room { grid-area: pad; display: grid; gap: 10px; align-content: center; padding: 16px; border: 1px solid var(--edge) }
 /* An ending has the status line's room too, unless a hint is there. */
-.sr-only ~ .result { grid-row-start: news; contain: size }
+.result.covers-news { grid-row-start: news; contain: size }
 .headline { margin: 0; font: 700 1.7rem/1.1 var(--font-heading) }
 :is(.result, .result-room) p { margin: 0; color: var(--dim) }
 .primary, .button { height: auto; white-space: normal }

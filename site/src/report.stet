@@ -1,7 +1,8 @@
 // How the game stands, in words.
 import browser
 import page
-import ./game { Ending }
+import ./draft { most_columns, most_rows }
+import ./game { Ending, first_count }
 import ./hints { Hint }
 import ./play
 import ./venue
@@ -11,9 +12,16 @@ const stray_press_time = 1s
 
 const blocked_step = "You can only step onto a free spot. You can’t push. "
 const no_way = "There’s no way to Robin from here. "
+const try_again = "Try again"
+
+fn rewind_label(count: Int) -> Text { "Rewind to {count}" }
+
+// An ending tells the same story, so then the status line is only for screen readers. A hint still
+// has to be seen.
+live is_status_hidden = play.shown_ending is not none and play.hint is none
 
 pub view Status() {
-  <p class="news" role="status" class.sr-only={play.shown_ending is not none and play.hint is none}>
+  <p class="news" role="status" class.sr-only={@is_status_hidden}>
     if play.was_blocked { {blocked_step} }
     if play.hint is some(hint) {
       <Advice hint={hint}/>
@@ -36,21 +44,24 @@ view Advice(hint: Hint) {
     }
     :go_back(count) => {
       {no_way}
-      <button class="link" on.click={play.rewind_to(count)}>"Rewind to {count}"</button>
+      <button class="link" on.click={play.rewind_to(count)}>{rewind_label(count)}</button>
     }
   }
 }
 
-// Unseen copies of the longest status and the longest loss keep room for whatever is said, in any
-// font and at any width. So no message or ending moves the tools.
-pub view Room() {
-  live loss = Ending.apart(13)
+// No loss has more words than one with the friends in opposite corners of the largest square. Being
+// side by side is one step apart, so it's one step fewer than their distance.
+const longest_loss = Ending.apart((most_columns - 1) + (most_rows - 1) - 1)
 
-  <p class="news-room" data-words="{blocked_step}{no_way}Rewind to 10"></p>
+// Unseen copies of the longest status and the longest loss keep room for whatever is said, in any
+// font and at any width. So no message or ending moves the tools. report.css draws the words from
+// `data-words`, so that they take up room without being part of the page's text.
+pub view Room() {
+  <p class="news-room" data-words="{blocked_step}{no_way}{rewind_label(first_count)}"></p>
   <div class="result-room">
-    <div class="headline" data-words={words.headline(@loss)}></div>
-    <p data-words={words.story(@loss)}></p>
-    <span class="button" data-words="Try again"></span>
+    <div class="headline" data-words={words.headline(longest_loss)}></div>
+    <p data-words={words.story(longest_loss)}></p>
+    <span class="button" data-words={try_again}></span>
   </div>
 }
 
@@ -74,6 +85,7 @@ pub view Result(ending: Ending) {
     id="result"
     class="result"
     class.won={ending == :together}
+    class.covers-news={@is_status_hidden}
     class.new={@is_new}
     on.mousedown={if @is_new { event.prevent_default() }}
   >
@@ -82,7 +94,7 @@ pub view Result(ending: Ending) {
     if ending == :together {
       <Onward/>
     } else {
-      <NextButton on.press={play.start_over()}>"Try again"</NextButton>
+      <NextButton on.press={play.start_over()}>{try_again}</NextButton>
     }
   </section>
 }
