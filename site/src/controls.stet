@@ -1,5 +1,6 @@
 // The buttons that play the game.
 import icons { Icon }
+import page
 import ./game { Move, all_moves }
 import ./keys { Order }
 import ./play
@@ -59,6 +60,11 @@ pub view Tools() {
       <Icon name={icons.lightbulb}/>"Hint"
     </Tool>
   </div>
+}
+
+pub fn are_tools_out_of_sight() -> Bool {
+  tools = page.rect(".tools") else return false
+  tools.y >= F64(Window.size().1) or tools.y + tools.height <= 0.0
 }
 
 view Tool(order: Order, disabled: Bool, children: view()) {

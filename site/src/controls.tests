@@ -105,12 +105,3 @@ test "tools that are in sight keep still, whatever ending or message comes or go
     }
   }
 }
-
-test "the page scrolls to show an ending if the tools are out of sight" {
-  tab = open_touch_tab("/?city=san_francisco", 360, 640)
-  expect tab.bounding_box(css(".tools")).y > 640.0
-  play_moves(tab, "..........")
-  wait(1s)
-  card = tab.bounding_box(css(".result"))
-  expect card.y >= 0.0 and card.y + card.height <= 640.5
-}

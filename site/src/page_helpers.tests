@@ -87,7 +87,7 @@ pub fn current_count(tab: BrowserTab) -> Int {
   count.to_int() else panic("{count} isn't a count")
 }
 
-// The names of the moves that the countdown lists.
+// The names of the moves that the countdown lists. A phone's layouts leave them out.
 pub fn moves_made(tab: BrowserTab) -> List<Text> { tab.texts(css(".past small")) }
 
 pub fn status(tab: BrowserTab) -> Text { tab.texts(css(".news")).join("") }

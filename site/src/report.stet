@@ -1,14 +1,12 @@
 // How the game stands, in words.
 import browser
-import page
+import ./arrival
 import ./draft { most_columns, most_rows }
 import ./game { Ending, first_count }
 import ./hints { Hint }
 import ./play
 import ./venue
 import ./words
-
-const stray_press_time = 1s
 
 const blocked_step = "You can only step onto a free spot. You can’t push. "
 const no_way = "There’s no way to Robin from here. "
@@ -49,8 +47,8 @@ view Advice(hint: Hint) {
   }
 }
 
-// No loss has more words than one with the friends in opposite corners of the largest square. Being
-// side by side is one step apart, so it's one step fewer than their distance.
+// The loss that takes the most room to tell is the widest miss, between opposite corners of the
+// largest square. It's one less than that distance, since you only have to reach Robin's side.
 const longest_loss = Ending.apart((most_columns - 1) + (most_rows - 1) - 1)
 
 // Unseen copies of the longest status and the longest loss keep room for whatever is said, in any
@@ -65,29 +63,16 @@ pub view Room() {
   </div>
 }
 
-// This covers the pad's place. While it's new, a tap or click may have been meant for the game, so
-// none can press its button or take the focus from it, and no scroll brings another button there.
+// This covers the pad's place. While it's new, no tap or click can press its button or take the
+// focus from it.
 pub view Result(ending: Ending) {
-  var is_new = true
-
-  task settle {
-    await sleep(stray_press_time)
-    @is_new = false
-
-    // Scrolling would move any tools that are in sight.
-    tools = page.rect(".tools") else return
-    if tools.y >= F64(Window.size().1) or tools.y + tools.height <= 0.0 {
-      Window.scroll_into_view("result")
-    }
-  }
-
   <section
-    id="result"
+    id={arrival.ending_id}
     class="result"
     class.won={ending == :together}
     class.covers-news={@is_status_hidden}
-    class.new={@is_new}
-    on.mousedown={if @is_new { event.prevent_default() }}
+    class.new={arrival.is_new}
+    on.mousedown={if arrival.is_new { event.prevent_default() }}
   >
     <h2 class="headline">{words.headline(ending)}</h2>
     <p>{words.story(ending)}</p>
