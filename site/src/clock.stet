@@ -7,16 +7,13 @@ import ./tour { City }
 import ./venue
 
 pub view TourClock(on.close) {
-  <Modal class="tour" aria-label="The tour" on.close={on.close()}>
-    <header>
-      <hgroup>
-        <h2>"Chase midnight west"</h2>
-        <p class="tally">"{venue.solved.size} of {City.all.size} cities solved"</p>
-      </hgroup>
-      <button class="ghost icon" aria-label="Close" on.click={on.close()}>
-        <Icon name={icons.x}/>
-      </button>
-    </header>
+  <Modal
+    title="Chase midnight west"
+    subtitle="{venue.solved.size} of {City.all.size} cities solved"
+    class="tour"
+    aria-label="The tour"
+    on.close={on.close()}
+  >
     <div class="clock">
       <Dial hour={venue.backdrop.number()}/>
       for city in City.all {

@@ -1,5 +1,4 @@
 // How to play. The examples are run by the game's own rules, so they can't disagree with it.
-import icons { Icon }
 import widgets/shortcuts
 import ./board { Board }
 import ./game { Game }
@@ -9,13 +8,7 @@ import ./scene
 import ./sketch
 
 pub view Help(on.close) {
-  <Modal class="help" aria-label="How to play" on.close={on.close()}>
-    <header>
-      <h2>"How to play"</h2>
-      <button class="ghost icon" aria-label="Close" on.click={on.close()}>
-        <Icon name={icons.x}/>
-      </button>
-    </header>
+  <Modal title="How to play" class="help" aria-label="How to play" on.close={on.close()}>
     <p>
       "Before each number from 10 to 1 is called, step onto a free spot or stand still. The clock waits "
       "for you. You win if you’re beside Robin after the last count, and a corner isn’t close enough."

@@ -97,7 +97,7 @@ pub fn has_notice(tab: BrowserTab) -> Bool {
 }
 
 // What the clock says of the cities that have been solved.
-pub fn tally(tab: BrowserTab) -> Text { texts_on_clock(tab, ".tally").join("") }
+pub fn tally(tab: BrowserTab) -> Text { texts_on_clock(tab, "dialog hgroup p").join("") }
 
 pub fn solved_cities(tab: BrowserTab) -> List<Text> { texts_on_clock(tab, ".solved span") }
 

@@ -36,13 +36,12 @@ pub view CopyLink(query: Href, ...button) {
 // It's drawn apart from its button, so that tabbing in it doesn't count as tabbing to that.
 pub view CopyByHand() {
   if @refused is some(address) {
-    <Modal class="by-hand" aria-label="Copy the link" on.close={@refused = none}>
-      <header>
-        <h2>"Copy the link"</h2>
-        <button class="ghost icon" aria-label="Close" on.click={@refused = none}>
-          <Icon name={icons.x}/>
-        </button>
-      </header>
+    <Modal
+      title="Copy the link"
+      class="by-hand"
+      aria-label="Copy the link"
+      on.close={@refused = none}
+    >
       <label>
         "The browser wouldn’t copy it, so here it is to copy by hand."
         <textarea readonly autofocus value={address} on.mount={element.select()}></textarea>
