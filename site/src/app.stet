@@ -68,9 +68,7 @@ view Masthead() {
       <h1>"Ten Seconds to Midnight"</h1>
       <p class="goal">"Be right beside " <b>"Robin"</b> " when the count runs out."</p>
     </hgroup>
-    // A Tab from the browser's own bar lands here or at the page's end, and only its keyup is
-    // heard.
-    <nav on.keyup={keys.hear_tab(event)}>
+    <nav on.keyup={keys.hear_tab_from_outside(event)}>
       <button class="ghost" aria-label="How to play" on.click={@is_helping = true}>
         <Icon name={icons.circle_question_mark}/><span>"How to play"</span>
       </button>

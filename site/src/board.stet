@@ -34,7 +34,7 @@ pub view Board(plaza: Plaza, scene: Scene, children: view()) {
   </svg>
 }
 
-pub view Paving(plaza: Plaza) {
+view Paving(plaza: Plaza) {
   for y in 0..Int(plaza.height) {
     for x in 0..Int(plaza.width) {
       <rect

@@ -6,7 +6,7 @@ import ./play
 import ./words
 
 pub view Countdown() {
-  <section class="countdown" on.keyup={keys.hear_tab(event)}>
+  <section class="countdown" on.keyup={keys.hear_tab_from_outside(event)}>
     <h2>"Who moves when"</h2>
     <ol>
       for count in reverse 1..=first_count {

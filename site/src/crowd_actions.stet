@@ -6,7 +6,7 @@ import ./sharing { CopyLink }
 import ./venue
 
 pub view CrowdActions() {
-  <div class="crowd-actions" on.keyup={keys.hear_tab(event)}>
+  <div class="crowd-actions" on.keyup={keys.hear_tab_from_outside(event)}>
     <button class="ghost" on.click={editing.edit_this_crowd()}>
       <Icon name={icons.pencil}/>"Edit this crowd"
     </button>

@@ -50,9 +50,15 @@ pub fn hear_focus(event: BasicEvent, order: Order?) {
 }
 
 // Ctrl and Tab go between the browser's tabs.
-pub fn hear_tab(event: KeyEvent) {
+fn hear_tab(event: KeyEvent) {
   if event.key == "Tab" and not event.ctrl { @has_tabbed = true }
 }
+
+// A Tab from the browser's own bar goes down outside the page, which only hears it come up. So the
+// views at the two ends of the tab order listen for that: the masthead, and the countdown with the
+// crowd's actions. The whole page doesn't, since an ending's button may take the focus while Tab is
+// down, and that isn't tabbing to it.
+pub fn hear_tab_from_outside(event: KeyEvent) { hear_tab(event) }
 
 pub fn hear_arrow(event: KeyEvent) {
   if event.key.starts_with("Arrow") { stop_tabbing() }

@@ -3,7 +3,10 @@ import json { Json }
 import ./tour { City }
 
 // Another version of the page may have saved a name that this one doesn't know. It's read as
-// `unknown`, and written back as it was.
+// `unknown`, and written back as it was. The saved format needs that case beside the cities' own,
+// and `City` is a table, whose cases can't hold anything. So the cities are listed again here, and
+// `name_of` has to cover each. Plain text would do only if old progress were declared lost, since
+// `stet accept` can't check that change against what's saved.
 pub type Name =
   | auckland
   | sydney
