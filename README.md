@@ -1,8 +1,19 @@
 # Ten Seconds to Midnight
 
-A puzzle in a web page. You and Robin are on opposite sides of a packed square, with ten seconds left in the year. Before each number is called you may take a step. Then every reveler whose hat number divides the count steps forward, and pushes anyone ahead. Use their shoves to be beside Robin at midnight.
+This is a puzzle in a web page, for anyone who likes to plan a few moves ahead. You and Robin are on opposite sides of a packed square, with ten seconds left in the year. Before each number is called you may take a step. Then every reveler whose hat number divides the count steps forward, and pushes anyone ahead. Use their shoves to be beside Robin at midnight.
 
-A tour of twelve cities follows midnight west, and teaches one trick at a time. After-parties make a new crowd whenever you like, and their addresses can be shared. You can also make a crowd of your own, learn at once how hard it is, and send it to a friend. The browser remembers which cities you've solved and the crowd that you're making, but not a game in progress.
+A tour of twelve cities follows midnight west, and teaches one trick at a time. After-parties make a new crowd whenever you like, and their addresses can be shared. You can also make a crowd of your own, learn at once how hard it is, and send it to a friend.
+
+## Play a first game
+
+You need Stet, the language that the game is written in, and Node 22.15 or later. Stet's pages are experimental, and this one has only been tried in Chromium.
+
+1. Run `stet run --watch` in this folder. It builds the page and serves it until you stop it.
+2. Open <http://127.0.0.1:8080/?city=auckland>.
+3. Press Right, Right and Down. That puts you in front of a reveler with a 2 on their hat.
+4. Press Space seven times to stand still, while that reveler shoves you across the square.
+
+The clock strikes, fireworks go up, and the page says "Happy New Year!" and "You and Robin are side by side as the clock strikes." Its button, "On to Sydney", opens the next city.
 
 | To | Press | Or click |
 |-|-|-|
@@ -12,14 +23,6 @@ A tour of twelve cities follows midnight west, and teaches one trick at a time. 
 | Get a hint | H | Hint |
 
 In the editor, the arrow keys choose a spot, and Space or Enter paints it. Tab reaches the brushes and the other buttons, and Z and Y undo and redo.
-
-It's written in Stet, whose pages are experimental, and has only been tried in Chromium. It needs Node 22.15 or later.
-
-    stet run --watch    # serves it, and prints its address
-    stet test           # runs the tests, some of them in Chromium
-    stet test --scripts # also runs those in test/, on the built site
-    stet prove          # proves the claims
-    stet release        # writes the site to site/dist
 
 ## The rules
 
@@ -100,7 +103,7 @@ It's written in Stet, whose pages are experimental, and has only been tried in C
 
 The proofs are about the rules, and not the page. What it draws and says, what its buttons do, and how it uses the address and the browser's storage are only tested. The proofs don't rule out a crash or a long wait, and they trust the code's own test of whether a spot is inside the square.
 
-A count has two beats, one for the rows and one for the columns. A reveler is *called* if their hat divides the count. On each beat, for every crowd and count:
+A count has two beats, one for the rows and one for the columns. A reveler is *called* if their hat divides the count. These hold on each beat, for every crowd and count:
 
 - Nobody shares a square.
 - A called reveler steps forward on their beat, unless their push is opposed. A push passes along an unbroken line of guests. It's opposed if it reaches a called reveler who faces it, or a gap that a push from the other side reaches too. So neither of two pushes into one gap wins.
@@ -108,7 +111,7 @@ A count has two beats, one for the rows and one for the columns. A reveler is *c
 - Nobody advances against a called reveler who faces them along an unbroken line, and no reveler is pushed backward on their own count.
 - Nobody moves more than one spot, appears, changes hats, or vanishes except over the edge.
 
-For every game:
+These hold for every game:
 
 - A turn is your move, then the rows, then the columns, and the turns call each number from ten down to one. A count that calls no reveler moves nobody.
 - A move is refused only if the game is over, or it's a step onto a guest or out of the square. Your step takes you one spot that way, and moves nobody else.
@@ -119,56 +122,57 @@ For every game:
 
 Adding a win to the progress keeps every name that's there, marks that city as solved, and changes no other city.
 
-For a crowd of your own:
+These hold for a crowd of your own:
 
 - The verdict is exact, whether it gives the number of ways to win, gives the fewest steps short, or says that one of you is always swept out. The crowd that's made from a draft has just the draft's guests, each on their spot.
 - Every draft has an allowed size, one You in the first two columns and one Robin in the last two.
 - Painting or resizing is refused exactly when the rules above say so, and otherwise changes only what it should. Which reason is given is only tested.
 - A draft's spelling in a link reads back as that very draft, and no other text reads as any draft. That the spelling is the one above, so that old links keep their crowds, is only tested.
-- A draft makes a private party exactly when it has a way to win, and standing still isn't one. The party has the draft's crowd and the true count of ways.
+- A draft is judged fit to play exactly when it has a way to win, and standing still isn't one. Just those drafts make a private party, which has the draft's crowd and the true count of ways. That the editor's buttons follow this judgment is only tested.
 - If both friends start against the edge, standing still can't win. So such a draft makes a party whenever it has a way to win.
 
 Every crowd is checked before it's played. It has to have one You and one Robin, on opposite sides and at most one step in. Its solution is replayed and has to win, and standing still is replayed and has to lose. The cities are checked as the page is built, and a party as it's opened. It's proved that nothing becomes a puzzle without passing this check, that the check turns no fit crowd away, and that no puzzle can be won without taking a step.
 
 ## What's only tested
 
-- That the claims say what was meant. plain.tests has a second version of the rules, which shares no code with them. It's compared on every row and column of six spots, filled with called and uncalled revelers, on random squares, and on every move from each position of random games.
-- That the page plays the checked crowd by these rules. After each event in a page test, its game has to be the one that its moves lead to. Long mixes of moves, undo, redo and rewind are compared with a plain timeline, along with when a hint or a blocked step is shown.
-- That the rings on the page are true of the move that's aimed at, over mixes of pointing, clicks and keys, and that the keyboard can preview whatever the pointer can.
-- That a press on the square makes the move that leads there. A finger and a mouse try the spots around You at each moment of four kinds of surge.
-- That the tools keep still as each kind of ending and the longest messages come and go, at eight window sizes, scrolled to two places.
-- That a stray press skips no ending. Each of the pad's five places is pressed at the start and the end of that second, for each button that an ending can have.
-- What Space does. Over mixes of keys, clicks and taps, it has to do just what pressing the tabbed button does in a second tab, or else stand still, and on the pad it has to make the move that the rings showed.
-- That mixes of good, broken and missing parameters open the crowd that they name or show the notice, and that random lists of saved names are counted rightly and outlast a win.
-- The scene between a turn's first and last, and the forecast's routes, which are compared with the second version on winning and losing moves. In random games, each guest's pose during a surge has to fit what happens to them, and each stopped reveler has to have a spark.
-- That the cities' friends start against the edge.
-- That a shared after-party address keeps its crowd. Four are read back from the page, and 101 of each turnout are held to a fingerprint.
-- That making an after-party comes to an end. A packed one took a tenth of a second typically, and 0.8 seconds at worst, in 924 tries, and the slowest of four hints in each took 0.06 seconds. Making one uses a quicker search than the hints do, which may pass over a crowd that can be won.
-- The page itself: what it draws and says, including each ending's words and each arrow, its addresses and saved progress, its layout at ten widths from 320 to 1920 pixels, and what's on the first screen of a sideways phone at five sizes, with its fullest screens at every tenth pixel of height. The tests win all twelve cities through its buttons.
-- That larger text covers nothing. test/large_text.mjs tries games, endings, the editor and the dialogs with five fonts at twelve window sizes, with and without a touch screen, and checks that the tools keep still there too.
-- That the editor shows the draft and its verdict, and that only edits change the draft. Mixes of edits, undo, redo, playing and opening links are compared with a plain editor, and each verdict with the second version of the rules. Other tests cover two tabs, full storage and a spoiled draft.
-- That Play and Copy link use the draft's address, and are off when it would lead to no crowd, and that the editor says so when standing still wins. test/clipboard.mjs has the browser refuse to copy.
-- That the editor works by keyboard and by taps, and fits the screen at eight sizes.
-- That the verdict keeps up. test/painting.mjs times the built page: an edit of San Francisco took 0.02 seconds. In the slowest crowds that a search could find, an edit took up to 0.09 seconds and a hint up to 0.05. A slower crowd may exist, and a phone will take longer.
-- That muted means silent. test/sound.mjs hears every note that the built page starts: none in a muted win or loss, and otherwise one on each count and then Auld Lang Syne.
-- That a player can see who steps next. test/looks.mjs reads the built page's pixels: just the twos are lit at Auckland's start, and every hat's number stands out at San Francisco's.
-- That a player can see the forecast. The same script finds your ring in Auckland, and Robin's cross in Paris in another color.
+- **The claims say what was meant.** The rules and the verdict agree with a second version in plain.tests, which shares no code with them.
+- **The page plays by the rules.** After any mix of moves, undoing and hints, it shows the game that those moves lead to. All twelve cities can be won through its buttons, and their friends start against the edge.
+- **What it shows is true.** That covers the rings, the scenes in the middle of a surge, the arrows, the countdown, the hints and each ending's words.
+- **Each key, tap and click does what the rules say.** That includes Space, a press during a surge, and a stray press on an ending. The keyboard can preview whatever the pointer can.
+- **Addresses open the right crowd,** or show the notice, and shared addresses keep their crowds.
+- **Saved cities and the draft are kept,** with two tabs, full storage, unknown names or spoiled data.
+- **The editor shows the draft and its verdict,** and only edits change the draft. It works by keyboard and by taps. Play and Copy link use the draft's address, and are off when it would lead to no crowd. A link that the browser won't copy is shown instead.
+- **The layout fits** at widths from 320 to 1920 pixels, on a sideways phone, and with fonts of 16 to 24 pixels. The tools keep still.
+- **A player can see** who steps next, each hat's number and the rings.
+- **The sound is right.** Each count has a note, a win and a loss each have their tune, and muted means silent.
+- **It's quick enough.** In the slowest crowds that a search could find, an edit takes about a tenth of a second, and a hint less. A slower crowd may exist, and a phone will take longer.
+- **Making an after-party comes to an end.** A packed one has taken a tenth of a second typically, and under a second at worst. It uses a quicker search than the hints do, which may pass over a crowd that can be won.
 
-No test looks at the other colors or the skylines, or at the notes of a loss.
+No test looks at the other colors, or at how the skylines are drawn.
+
+## Check a change
+
+    stet test site/src/hints.tests   # runs one file's tests
+    stet test                        # runs all of those in site/src
+    stet test --scripts              # also runs those in test/, on the built site
+    stet prove                       # proves the claims
+    stet release                     # writes the site to site/dist
+
+The full tests take many minutes, about eight on four cores, so run one file's while you work. Add `--only WORD` to run just the tests whose titles have that word. Many of them need Chromium.
 
 ## The code
 
-It's all in site/src, where a file's tests and styles are beside it. A page test can't hear a note, see a pixel, time an edit, refuse a copy or change the browser's font, so those tests are Node scripts in test/.
+It's all in site/src, where a file's tests and styles are beside it. The page tests share page_helpers.tests, and site/style.css names the colors and the screen layouts that the styles share. A page test can't hear a note, see a pixel, time an edit, refuse a copy or change the browser's font, so those tests are Node scripts in test/.
 
 | Part | Files |
 |-|-|
 | Rules | grid, crowd, surge, game, puzzle, progress |
 | Claims that have files of their own | surge_claims, stop_claims, winnable |
 | Crowds and their solutions | sketch, tour, tour_crowds, party, solver, hints |
-| A crowd of your own | draft, verdict, link, private_party |
+| A crowd of your own | draft, verdict, appraisal, link, private_party |
 | What to show | scene, words, skyline |
-| State | play, venue, keys, sound, editing, editor_keys, sharing |
+| State | play, arrival, venue, keys, sound, editing, editor_keys, sharing |
 | Views | app, board, people, targets, forecast, controls, countdown, report, sky, clock, help, modal, crowd_actions |
 | The editor's views | editor, brushes, spots |
 
-It uses Stet's look, icons, dialog, shortcuts and undo. It leaves out toasts, since a hint or a broken address's notice has to stay until the player moves on, and "Link copied." has to go as soon as the crowd changes. It leaves out tooltips, since anything that needs explaining has to be readable on a touch screen too, and list_keys, which moves along a list and not over a square.
+It uses Stet's look, icons, dialog, shortcuts and undo, and its Tailwind only to name the layouts. It leaves out toasts, since a hint or a broken address's notice has to stay until the player moves on, and "Link copied." has to go as soon as the crowd changes. It leaves out tooltips, since anything that needs explaining has to be readable on a touch screen too, and list_keys, which moves along a list and not over a square.
