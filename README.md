@@ -158,7 +158,7 @@ No test looks at the other colors, or at how the skylines are drawn.
     stet prove                       # proves the claims
     stet release                     # writes the site to site/dist
 
-The full tests take many minutes, about eight on four cores, so run one file's while you work. Add `--only WORD` to run just the tests whose titles have that word. Many of them need Chromium.
+The full tests take many minutes, about seven on four cores, so run one file's while you work. Add `--only WORD` to run just the tests whose titles have that word. Many of them need Chromium.
 
 ## The code
 
